@@ -69,3 +69,20 @@ pub proof fn starts_are_in_order(tiling: Tiling, earlier: Int, later: Int) {
   require earlier <= later
   claim tiling.exact_start(earlier) <= tiling.exact_start(later)
 }
+
+pub proof fn only_one_covers(tiling: Tiling, tile: Int, position: Position) {
+  require tiling.covers(tile, position)
+  claim tiling.tile_at(position) == tile
+
+  found = tiling.tile_at(position)
+  if found < tile { starts_are_in_order(tiling, found + 1, tile) }
+  if tile < found { starts_are_in_order(tiling, tile + 1, found) }
+}
+
+pub proof fn tiles_are_in_order(tiling: Tiling, a: Position, b: Position) {
+  claim if a <= b { tiling.tile_at(a) <= tiling.tile_at(b) }
+
+  if tiling.tile_at(b) < tiling.tile_at(a) {
+    starts_are_in_order(tiling, tiling.tile_at(b) + 1, tiling.tile_at(a))
+  }
+}

@@ -1,0 +1,127 @@
+// Converts between days and the dates of one calendar.
+import ./days { Day, last_day }
+import ./leap { LeapYears, common_period }
+import ./tiling { Length, Tiling }
+
+pub const max_year_days = 1_000_000
+
+pub data Leap { days: Length, years: LeapYears }
+
+// A month, or a festival, which is like a month but stands outside the week.
+pub data Month { name: Text, days: Length, leaps: List<Leap> = [], is_festival: Bool = false }
+
+// `month` is an index into the calendar's months, and `day` counts from 1.
+pub data Date { year: Int, month: Int, day: Int }
+
+pub table Flaw | message: Str {
+  no_days      | "needs a month that has at least one day in every year"
+  long_year    | "has a year of more than 1,000,000 days"
+  long_cycle   | "has leap rules that take more than 5,000,000 months to repeat"
+}
+
+// `days` has a tile for each month of each year, and `epoch` is the first day of year 1.
+pub type Calendar { pub readonly months: List<Month>, days: Tiling, epoch: Day }
+  claim @months.size > 0
+
+fn Month.days_in(self, year: Int) -> Int {
+  @days + @leaps.sum(leap => if leap.years.has(year) { Int(leap.days) } else { 0 })
+}
+
+// How many days it has in a year that gets all of its leap days.
+pub fn Month.most_days(self) -> Int { @days + @leaps.sum(leap => Int(leap.days)) }
+
+// The number of years after which all the leap rules repeat.
+fn leap_cycle(months: [Month]) -> Int {
+  var years = 1
+  for leap in months.flat_map(month => month.leaps) {
+    for interval in leap.years.intervals() {
+      years = common_period(years, interval) else fail Flaw.long_cycle
+    }
+  }
+
+  if years > tiling.max_tiles / months.size { fail Flaw.long_cycle }
+  years
+}
+
+// Makes a calendar whose year 1 begins on day 0.
+pub fn Calendar.new(take months: List<Month>) -> Calendar {
+  if not months.any(month => month.days > 0 and not month.is_festival) { fail Flaw.no_days }
+  if months.sum(month => month.most_days()) > max_year_days { fail Flaw.long_year }
+
+  lengths = List.filled_by(
+    leap_cycle(months) * months.size,
+    tile => Length(months[tile % months.size].days_in(tile / months.size + 1)),
+  )
+  Calendar { months, days: Tiling.of(lengths) else panic("a month has days"), epoch: 0 }
+}
+
+// Moves the calendar so that `day` has the date that `was` has now. Returns none if year 1 would
+// then begin outside the range of days.
+pub fn Calendar.moved(self, was: Day, day: Day) -> Calendar? {
+  Calendar { ..self, epoch: try Day.of(@epoch + day - was) }
+}
+
+fn Calendar.tile(self, year: Int, month: Int) -> Int { (year - 1) * @months.size + month }
+
+// Whether any of the year is within the range of days.
+pub fn Calendar.has_year(self, year: Int) -> Bool {
+  @date_of(-last_day).year <= year <= @date_of(last_day).year
+}
+
+// How many days the month has in a year that the calendar has.
+pub fn Calendar.month_days(self, year: Int, month: Int) -> Int {
+  tile = @tile(year, month)
+  @days.start(tile + 1) - @days.start(tile)
+}
+
+pub fn Calendar.date_of(self, day: Day) -> Date {
+  claim 0 <= result.month < @months.size and result.day >= 1
+
+  tile = @days.tile_at(day - @epoch)
+  Date {
+    year: tile.floor_div(@months.size) + 1,
+    month: tile.floor_mod(@months.size),
+    day: day - @epoch - @days.start(tile) + 1,
+  }
+}
+
+// Returns none if the calendar has no such date, or if it's outside the range of days.
+pub fn Calendar.day_of(self, date: Date) -> Day? {
+  if not (@has_year(date.year) and 0 <= date.month < @months.size) { return none }
+  if not (1 <= date.day <= @month_days(date.year, date.month)) { return none }
+
+  Day.of(@epoch + @days.start(@tile(date.year, date.month)) + date.day - 1)
+}
+
+pub fn Date.is_before(self, other: Date) -> Bool {
+  (@year, @month, @day) < (other.year, other.month, other.day)
+}
+
+// A later day has a later date, so no two days share one.
+pub proof fn dates_are_in_order(calendar: Calendar, earlier: Day, later: Day) {
+  claim calendar.date_of(earlier).is_before(calendar.date_of(later)) == (earlier < later)
+
+  tiling.tiles_are_in_order(calendar.days, earlier - calendar.epoch, later - calendar.epoch)
+  tiling.tiles_are_in_order(calendar.days, later - calendar.epoch, earlier - calendar.epoch)
+}
+
+// Every day converts to the calendar and back unchanged.
+pub proof fn day_converts_back(calendar: Calendar, day: Day) {
+  claim calendar.day_of(calendar.date_of(day)) == day
+
+  dates_are_in_order(calendar, day, -last_day)
+  dates_are_in_order(calendar, last_day, day)
+}
+
+// A date is never taken for a day that has another date.
+pub proof fn date_converts_back(calendar: Calendar, date: Date) {
+  claim if calendar.day_of(date) is some(day) { calendar.date_of(day) == date }
+
+  if calendar.day_of(date) is some(day) {
+    tiling.only_one_covers(
+      calendar.days,
+      calendar.tile(date.year, date.month),
+      day - calendar.epoch,
+    )
+  }
+}

@@ -20,8 +20,14 @@ pub table Flaw | message: Str {
 }
 
 // `days` has a tile for each month of each year, and `epoch` is the first day of year 1.
-pub type Calendar { pub readonly months: List<Month>, days: Tiling, epoch: Day }
-  claim @months.size > 0
+// `week_days` has the same tiles, but those of festivals are empty.
+pub type Calendar { pub readonly months: List<Month>, days: Tiling, week_days: Tiling, epoch: Day }
+  claim @months.size > 0 and @days.count() % @months.size == 0
+  claim @week_days.count() == @days.count()
+  claim every at in 0..@days.count() {
+    @week_days.length(at)
+      == if @months[at % @months.size].is_festival { 0 } else { @days.length(at) }
+  }
 
 fn Month.days_in(self, year: Int) -> Int {
   @days + @leaps.sum(leap => if leap.years.has(year) { Int(leap.days) } else { 0 })
@@ -52,7 +58,15 @@ pub fn Calendar.new(take months: List<Month>) -> Calendar {
     leap_cycle(months) * months.size,
     tile => Length(months[tile % months.size].days_in(tile / months.size + 1)),
   )
-  Calendar { months, days: Tiling.of(lengths) else panic("a month has days"), epoch: 0 }
+  week_lengths = List.filled_by(lengths.size, tile => if months[tile % months.size].is_festival {
+    Length(0)
+  } else {
+    lengths[tile]
+  })
+
+  days = Tiling.of(lengths) else panic("a month has days")
+  week_days = Tiling.of(week_lengths) else panic("a month in the week has days")
+  Calendar { months, days, week_days, epoch: 0 }
 }
 
 // Moves the calendar so that `day` has the date that `was` has now. Returns none if year 1 would
@@ -76,12 +90,13 @@ pub fn Calendar.month_days(self, year: Int, month: Int) -> Int {
 
 pub fn Calendar.date_of(self, day: Day) -> Date {
   claim 0 <= result.month < @months.size and result.day >= 1
+  claim never panics
 
   tile = @days.tile_at(day - @epoch)
   Date {
     year: tile.floor_div(@months.size) + 1,
     month: tile.floor_mod(@months.size),
-    day: day - @epoch - @days.start(tile) + 1,
+    day: @days.offset_at(day - @epoch) + 1,
   }
 }
 
@@ -91,6 +106,22 @@ pub fn Calendar.day_of(self, date: Date) -> Day? {
   if not (1 <= date.day <= @month_days(date.year, date.month)) { return none }
 
   Day.of(@epoch + @days.start(@tile(date.year, date.month)) + date.day - 1)
+}
+
+pub fn Calendar.is_outside_week(self, day: Day) -> Bool { @months[@date_of(day).month].is_festival }
+
+// How many days in the week there are from the start of year 1 until `day`, leaving out `day`.
+pub fn Calendar.week_days_before(self, day: Day) -> Int {
+  claim result == @week_count(day)
+
+  in_month = if @is_outside_week(day) { 0 } else { @days.offset_at(day - @epoch) }
+  @week_days.start(@days.tile_at(day - @epoch)) + in_month
+}
+
+// The same count for proofs, in arithmetic that can't overflow.
+pub spec fn Calendar.week_count(self, day: Day) -> Int {
+  in_month = if @is_outside_week(day) { 0 } else { @days.offset_at(day - @epoch) }
+  @week_days.exact_start(@days.tile_at(day - @epoch)) + in_month
 }
 
 pub fn Date.is_before(self, other: Date) -> Bool {
@@ -123,5 +154,48 @@ pub proof fn date_converts_back(calendar: Calendar, date: Date) {
       calendar.tile(date.year, date.month),
       day - calendar.epoch,
     )
+  }
+}
+
+// The count passes over the days outside the week, and over no others.
+pub proof fn week_days_are_counted(calendar: Calendar, day: Day) {
+  require day < last_day
+  claim calendar.week_count(day + 1) - calendar.week_count(day)
+    == if calendar.is_outside_week(day) { 0 } else { 1 }
+
+  today = calendar.days.tile_at(day - calendar.epoch)
+  tomorrow = calendar.days.tile_at(day + 1 - calendar.epoch)
+  tiling.tiles_are_in_order(calendar.days, day - calendar.epoch, day + 1 - calendar.epoch)
+  festivals_are_empty(calendar, today)
+  if today < tomorrow {
+    tiling.starts_are_in_order(calendar.days, today + 1, tomorrow)
+    empty_months_add_nothing(calendar, today + 1, tomorrow)
+  }
+}
+
+proof fn festivals_are_empty(calendar: Calendar, tile: Int) {
+  claim calendar.week_days.exact_start(tile + 1) - calendar.week_days.exact_start(tile)
+    == if calendar.months[tile.floor_mod(calendar.months.size)].is_festival {
+      0
+    } else {
+      calendar.days.exact_start(tile + 1) - calendar.days.exact_start(tile)
+    }
+
+  tiling.lengths_repeat(calendar.days, tile)
+  tiling.lengths_repeat(calendar.week_days, tile)
+  prove tile.floor_mod(calendar.days.count()) % calendar.months.size
+    == tile.floor_mod(calendar.months.size)
+}
+
+proof fn empty_months_add_nothing(calendar: Calendar, first: Int, end: Int) {
+  require first <= end, calendar.days.exact_start(first) == calendar.days.exact_start(end)
+  claim calendar.week_days.exact_start(first) == calendar.week_days.exact_start(end)
+  decreases end - first
+
+  if first < end {
+    tiling.starts_are_in_order(calendar.days, first, first + 1)
+    tiling.starts_are_in_order(calendar.days, first + 1, end)
+    festivals_are_empty(calendar, first)
+    empty_months_add_nothing(calendar, first + 1, end)
   }
 }

@@ -16,15 +16,20 @@ pub type Tiling { starts: List<Int> }
   claim every i in 0..@starts.size {
     every j in i..@starts.size { @starts[i] <= @starts[j] }
   }
+  claim every i in 1..@starts.size { @starts[i] - @starts[i - 1] <= 1_000_000 }
 
 // Returns none if all the tiles are empty, since they'd cover nothing.
 pub fn Tiling.of(lengths: [Length]) -> Tiling? {
   require lengths.size <= max_tiles
   claim (result is none) == lengths.all(length => length == 0)
+  claim if result is some(made) {
+    made.count() == lengths.size and every at in 0..lengths.size { made.length(at) == lengths[at] }
+  }
 
   var starts: List<Int> = [0], end = 0
   for at, length in lengths {
     invariant starts.size == at + 1 and starts[0] == 0 and starts[at] == end
+    invariant every i in 0..at { starts[i + 1] - starts[i] == lengths[i] }
     invariant (end == 0) == lengths[..at].all(each => each == 0)
     invariant every i in 0..starts.size {
       every j in i..starts.size { starts[i] <= starts[j] }
@@ -54,15 +59,31 @@ pub spec fn Tiling.exact_start(self, tile: Int) -> Int {
   tile.floor_div(count) * @starts[count] + @starts[tile.floor_mod(count)]
 }
 
+// The length of a tile, by its place in the pattern.
+pub spec fn Tiling.length(self, at: Int) -> Int {
+  if 0 <= at < @starts.size - 1 { @starts[at + 1] - @starts[at] } else { 0 }
+}
+
 pub spec fn Tiling.covers(self, tile: Int, position: Int) -> Bool {
   @exact_start(tile) <= position < @exact_start(tile + 1)
 }
 
 pub fn Tiling.tile_at(self, position: Position) -> Int {
   claim @covers(result, position)
+  claim -(1 << 60) < result < 1 << 60
+  claim never panics
 
   rest = position.floor_mod(@period())
   position.floor_div(@period()) * @count() + @starts.partition_point(start => start <= rest) - 1
+}
+
+// How far `position` is from the start of its tile.
+pub fn Tiling.offset_at(self, position: Position) -> Int {
+  claim result == position - @exact_start(@tile_at(position))
+  claim 0 <= result < 1_000_000
+  claim never panics
+
+  position.floor_mod(@period()) - @starts[@tile_at(position).floor_mod(@count())]
 }
 
 pub proof fn starts_are_in_order(tiling: Tiling, earlier: Int, later: Int) {
@@ -85,4 +106,9 @@ pub proof fn tiles_are_in_order(tiling: Tiling, a: Position, b: Position) {
   if tiling.tile_at(b) < tiling.tile_at(a) {
     starts_are_in_order(tiling, tiling.tile_at(b) + 1, tiling.tile_at(a))
   }
+}
+
+pub proof fn lengths_repeat(tiling: Tiling, tile: Int) {
+  claim tiling.exact_start(tile + 1) - tiling.exact_start(tile)
+    == tiling.length(tile.floor_mod(tiling.count()))
 }

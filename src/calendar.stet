@@ -90,6 +90,7 @@ pub fn Calendar.month_days(self, year: Int, month: Int) -> Int {
 
 pub fn Calendar.date_of(self, day: Day) -> Date {
   claim 0 <= result.month < @months.size and result.day >= 1
+  claim -(1 << 61) < result.year < 1 << 61
   claim never panics
 
   tile = @days.tile_at(day - @epoch)

@@ -1,0 +1,40 @@
+import ./samples
+
+// Ann reigns from 1 February of year 1, and Bo from 1 March of year 3.
+fn two_reigns() -> Reigns {
+  var reigns = Reigns {}
+  expect reigns.add(Reign { ruler: "Ann", first: 31 })
+  expect reigns.add(Reign { ruler: "Bo", first: 789 })
+  reigns
+}
+
+fn regnal(reign: Int, year: Int, month: Int, day: Int) -> RegnalDate {
+  RegnalDate { reign, date: Date { year, month, day } }
+}
+
+test "a reign's year 1 ends with the calendar's year" {
+  reigns = two_reigns()
+  earth = samples.gregorian()
+  expect reigns.date_of(earth, 30) is none
+  expect reigns.date_of(earth, 31) == regnal(0, 1, 1, 1)
+  expect reigns.date_of(earth, 365) == regnal(0, 2, 0, 1)
+  expect reigns.date_of(earth, 788) == regnal(0, 3, 1, 28)
+  expect reigns.date_of(earth, 789) == regnal(1, 1, 2, 1)
+  expect reigns.date_of(earth, 1095) == regnal(1, 2, 0, 1)
+}
+
+test "a date outside its reign has no day" {
+  date = each(
+    regnal(0, 1, 0, 31),
+    regnal(0, 3, 2, 1),
+    regnal(1, 1, 1, 28),
+    regnal(1, Int.max_value(), 0, 1),
+    regnal(2, 1, 0, 1),
+  )
+  expect two_reigns().day_of(samples.gregorian(), date) is none
+}
+
+test "a reign has to begin after the one before it" {
+  var reigns = two_reigns()
+  expect not reigns.add(Reign { ruler: "Cy", first: each(0, 789) })
+}

@@ -7,13 +7,15 @@ import ./days { Day, last_day }
 pub data Reign { ruler: Text?, first: Day }
 
 // Each reign lasts until the next one begins, and the last has no end.
-pub type Reigns { pub readonly all: List<Reign> = [] }
+pub type Reigns { pub readonly all: List<Reign> }
   claim every i in 0..@all.size {
     every j in i + 1..@all.size { @all[i].first < @all[j].first }
   }
 
 // `reign` is an index into the reigns, and the year in `date` counts from the accession.
 pub data RegnalDate { reign: Int, date: Date }
+
+pub fn Reigns.new() -> Reigns { Reigns { all: [] } }
 
 // Returns false, and adds nothing, unless the reign begins after all the others.
 pub fn Reigns.add(edit self, take reign: Reign) -> Bool {

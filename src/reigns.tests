@@ -2,7 +2,7 @@ import ./samples
 
 // Ann reigns from 1 February of year 1, and Bo from 1 March of year 3.
 fn two_reigns() -> Reigns {
-  var reigns = Reigns {}
+  var reigns = Reigns()
   expect reigns.add(Reign { ruler: "Ann", first: 31 })
   expect reigns.add(Reign { ruler: "Bo", first: 789 })
   reigns

@@ -1,0 +1,158 @@
+// A kingdom's whole way of naming days, and how its dates are written and read.
+import unicode
+import ./calendar { Calendar, Date }
+import ./days { Day }
+import ./reigns { RegnalDate, Reigns }
+import ./seasons { Season }
+import ./tokens { Tokens, problem }
+import ./week { Week }
+
+// What a name stands for in a kingdom, as an index into the list of those things.
+pub type Meaning = month(Int) | weekday(Int) | season(Int) | reign(Int)
+
+// The names that a kingdom has defined, whatever their case.
+pub type Names { meanings: Map<Text, Meaning> }
+
+pub fn Names.new() -> Names { Names { meanings: Map() } }
+
+pub fn Names.define(edit self, name: Str, meaning: Meaning) {
+  if @get(name) is not none {
+    fail problem("this calendar already has the name \"{name}\"")
+  }
+
+  @meanings[unicode.name_key(name)] = meaning
+}
+
+pub fn Names.get(self, name: Str) -> Meaning? { @meanings.get(unicode.name_key(name)) }
+
+pub data Kingdom {
+  name: Text,
+  names: Names,
+  calendar: Frozen<Calendar>,
+  week: Week? = none,
+  seasons: List<Season> = [],
+  reigns: Reigns = Reigns(),
+}
+
+// A date as it's written, before its names are looked up.
+pub data WrittenDate { weekday: Text?, day: Int?, month: Text, year: Int, ruler: Text? }
+
+// Reads a date such as "3 Thaw 412", "Midwinter 412" or "Moonday, 3 Thaw, year 13 of Aldric".
+pub fn read_date(edit tokens: Tokens) -> WrittenDate {
+  var weekday: Text? = none
+  var (day, month) = read_day_and_month(edit tokens)
+  var says_year = tokens.eat(", year") or tokens.eat("year")
+  if day is none and not says_year and tokens.eat(",") {
+    weekday = month
+    (day, month) = read_day_and_month(edit tokens)
+    says_year = tokens.eat(", year") or tokens.eat("year")
+  }
+
+  year = tokens.number("a year", -max_written_year, max_written_year)
+  ruler: Text? = if says_year and tokens.eat("of") { tokens.name("a ruler") } else { none }
+  WrittenDate { weekday, day, month, year, ruler }
+}
+
+// No day is this late, even in a calendar whose years last one day.
+const max_written_year = 10_000_000_000
+
+pub fn read_day_and_month(edit tokens: Tokens) -> (Int?, Text) {
+  var day: Int? = none
+  if tokens.is_at_number() { day = tokens.number("a day", 1, calendar.max_year_days) }
+  (day, tokens.name("a month or a festival"))
+}
+
+// A festival that never has a second day is written with no number.
+fn is_single_day(month: calendar.Month) -> Bool { month.is_festival and month.most_days() == 1 }
+
+// Looks up a day and a month that some year may have.
+pub fn Kingdom.anniversary(self, day: Int?, name: Str) -> seasons.Anniversary {
+  some(:month(index)) =
+    @names.get(name) else fail problem("{@name} has no month or festival called \"{name}\"")
+
+  month = @calendar.months[index]
+  if day is none and not is_single_day(month) {
+    fail problem("say which day of {month.name}, as in \"1 {month.name}\"")
+  }
+
+  number = day else 1
+  if number > month.most_days() { fail problem("{month.name} never has a day {number}") }
+  seasons.Anniversary { month: index, day: number }
+}
+
+pub fn Kingdom.weekday_named(self, name: Str) -> Int {
+  some(:weekday(index)) =
+    @names.get(name) else fail problem("{@name} has no weekday called \"{name}\"")
+
+  index
+}
+
+// Returns none on a day outside the week, and in a kingdom that has no week.
+pub fn Kingdom.weekday_name(self, day: Day) -> Text? {
+  own = try @week
+  own.names[try own.weekday(@calendar, day)]
+}
+
+fn Kingdom.plain_day(self, date: Date) -> Day {
+  if @calendar.day_of(date) is some(day) { return day }
+
+  if @calendar.has_year(date.year) {
+    length = @calendar.month_days(date.year, date.month)
+    name = @calendar.months[date.month].name
+    if length == 0 {
+      fail problem("{@name} has no {name} in the year {date.year}")
+    }
+
+    if length < date.day {
+      fail problem("{name} has only {length.with_noun("day")} in the year {date.year}")
+    }
+  }
+
+  fail problem("that date is more than {days.last_day.with_commas()} days from day 0")
+}
+
+fn Kingdom.regnal_day(self, ruler: Str, date: Date) -> Day {
+  some(:reign(reign)) =
+    @names.get(ruler) else fail problem("{@name} has no ruler called \"{ruler}\"")
+
+  regnal = RegnalDate { reign, date }
+  if @reigns.day_of(@calendar, regnal) is some(day) { return day }
+
+  day = @plain_day(@reigns.plain_date(@calendar, regnal) else panic("a written year is small"))
+  fail problem("that date isn't in the reign of {ruler}. It's {@date_text(day)}")
+}
+
+// Fails unless the date exists, and falls on the weekday that was written, if any.
+pub fn Kingdom.day_of(self, written: WrittenDate) -> Day {
+  place = @anniversary(written.day, written.month)
+  date = Date { year: written.year, month: place.month, day: place.day }
+  day = if written.ruler is some(ruler) { @regnal_day(ruler, date) } else { @plain_day(date) }
+  if written.weekday is some(name) {
+    weekday = @weekday_named(name)
+    if @week?.weekday(@calendar, day) != weekday {
+      fail problem("that date doesn't fall on {name}. It's {@date_text(day)}")
+    }
+  }
+
+  day
+}
+
+// Returns the ruler's name and the year of the reign, or none if nobody reigns.
+pub fn Kingdom.regnal_year(self, day: Day) -> (Text, Int)? {
+  regnal = try @reigns.date_of(@calendar, day)
+  (try @reigns.all[regnal.reign].ruler, regnal.date.year)
+}
+
+// Writes a date in the form that `read_date` reads.
+pub fn Kingdom.date_text(self, day: Day) -> Text {
+  date = @calendar.date_of(day)
+  month = @calendar.months[date.month]
+  weekday = if @weekday_name(day) is some(name) { "{name}, " } else { "" }
+  number = if is_single_day(month) { "" } else { "{date.day} " }
+  year = match @regnal_year(day) {
+    some((ruler, count)) => ", year {count} of {ruler}"
+    none => " {date.year}"
+  }
+
+  "{weekday}{number}{month.name}{year}"
+}

@@ -1,0 +1,120 @@
+// Reads the words, numbers and names in one line of a campaign file, or in one argument.
+import unicode
+
+// Something that's wrong with what the designer wrote.
+pub data Problem { message: Text }
+
+pub fn problem(message: Str) -> Problem { Problem { message } }
+
+// These words end a name, so no name can have them.
+const joining_words: List<Text> = ["and", "or", "not", "is", "in", "from", "every", "year"]
+
+pub type Tokens { all: List<Text>, at: Size = 0 }
+
+// Commas and parentheses are tokens of their own, and white space separates the rest.
+pub fn Tokens.new(text: Str) -> Tokens {
+  spaced = text.replace(",", " , ").replace("(", " ( ").replace(")", " ) ")
+  all = unicode.words(spaced).map(word => Text(word))
+  if all.any(word => word.char_list().any(c => c.is_unsafe_to_print())) {
+    fail problem("control characters aren't allowed")
+  }
+
+  Tokens { all }
+}
+
+fn is_number(token: Str) -> Bool {
+  digits = token.trim_prefix("-").bytes
+  digits.any(byte => byte.is_digit()) and digits.all(byte => byte.is_digit() or byte == '.')
+}
+
+fn is_name_word(token: Str) -> Bool {
+  not (token is "," | "(" | ")" or is_number(token) or joining_words.has(token))
+}
+
+pub fn Tokens.is_at_end(self) -> Bool { @at == @all.size }
+
+pub fn Tokens.is_at_number(self) -> Bool { @all.get(@at) is some(token) and is_number(token) }
+
+pub fn Tokens.unexpected(self, wanted: Str) -> Problem {
+  match @all.get(@at) {
+    some(token) => problem("expected {wanted}, but found \"{token}\"")
+    none => problem("expected {wanted}, but found nothing more")
+  }
+}
+
+// Takes the words of `phrase` if they all come next.
+pub fn Tokens.eat(edit self, phrase: Str) -> Bool {
+  var at = @at
+  for word in phrase.words() {
+    if not (@all.get(at) is some(token) and token == word) { return false }
+    at += 1
+  }
+
+  @at = at
+  true
+}
+
+pub fn Tokens.need(edit self, phrase: Str) {
+  if not @eat(phrase) { fail @unexpected("\"{phrase}\"") }
+}
+
+// Takes a unit such as "day", or its plural.
+pub fn Tokens.need_unit(edit self, unit: Str) {
+  if not @eat(unit) { @need("{unit}s") }
+}
+
+pub fn Tokens.need_end(self) {
+  if not @is_at_end() { fail @unexpected("nothing more") }
+}
+
+// Takes a whole number. `what` names it in a message, as in "a year".
+pub fn Tokens.number(edit self, what: Str, low: Int, high: Int) -> Int {
+  claim if succeeds { low <= result <= high }
+
+  if not @is_at_number() { fail @unexpected(what) }
+  if @all[@at].to_int() is some(number) and low <= number <= high {
+    @at += 1
+    return number
+  }
+
+  fail @unexpected("{what} from {low.with_commas()} to {high.with_commas()}")
+}
+
+// Takes a name, which may have several words.
+pub fn Tokens.name(edit self, what: Str) -> Text {
+  first = @at
+  while @all.get(@at) is some(token) and is_name_word(token) { @at += 1 }
+  if @at == first { fail @unexpected(what) }
+
+  @all[first..@at].join(" ")
+}
+
+// Takes a name that's being defined. Keywords are in lower case, so it can't be mistaken for one.
+pub fn Tokens.new_name(edit self, what: Str) -> Text {
+  name = @name(what)
+  if name[0] is 'a'..='z' {
+    fail problem("the name \"{name}\" has to begin with a capital")
+  }
+
+  name
+}
+
+test "a name runs until a number, a mark or a joining word" {
+  var tokens = Tokens.new("Feast of\tthe Moon 3,7th Día in(x)")
+  expect tokens.name("a name") == "Feast of the Moon"
+  expect tokens.number("a number", 1, 9) == 3
+  expect tokens.eat(",")
+  expect tokens.name("a name") == "7th Día"
+  expect not tokens.eat("in ( y")
+  expect tokens.eat("in ( x )") and tokens.is_at_end()
+}
+
+test "a number has to be whole and in range" {
+  word = each("0", "10", "2.5", "99999999999999999999")
+  var tokens = Tokens.new(word)
+  expect tokens.number("a day", 1, 9) fails Problem {
+    message: "expected a day from 1 to 9, but found \"{word}\"",
+  }
+}
+
+expect Tokens.new("red \u{1b}[31m") fails Problem { message: "control characters aren't allowed" }

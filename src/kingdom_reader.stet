@@ -1,0 +1,177 @@
+// Reads a `calendar` block. Its months and its reigns go in order, but the kinds of line may be
+// mixed freely.
+import ./calendar { Calendar, Leap, Month, max_year_days }
+import ./kingdom { Kingdom, Names, read_date, read_day_and_month }
+import ./leap { Interval, LeapYears }
+import ./outline { Block }
+import ./reigns { Reign }
+import ./seasons { Season }
+import ./tokens { Tokens, problem }
+import ./week { Week }
+import ./world { World }
+import ./days
+
+// `world` has the calendars above this one, which its anchor may name.
+pub fn read_kingdom(world: World, take name: Text, block: Block) -> Kingdom {
+  block.allow(["month", "festival", "leap", "week", "anchor", "season", "reign", "interregnum"])
+
+  var names = Names()
+  months = read_months(block, edit names)
+  made = Calendar.new(months) catch flaw { fail block.head.problem("{name} {flaw.message}") }
+  var realm = Kingdom { name, names, calendar: Frozen.of(made) }
+
+  if block.single("week") is some(line) {
+    line.read((edit words) => read_week(edit words, edit realm))
+  }
+
+  if block.single("anchor") is some(line) {
+    line.read((edit words) => read_anchor(edit words, world, edit realm))
+  }
+
+  for line in block.body {
+    match line.keyword {
+      "season" => line.read((edit words) => read_season(edit words, edit realm))
+      "reign" => line.read((edit words) => read_reign(edit words, edit realm))
+      "interregnum" => line.read((edit words) => read_accession(edit words, none, edit realm))
+      else => {}
+    }
+  }
+
+  realm
+}
+
+fn read_months(block: Block, edit names: Names) -> List<Month> {
+  var months = List<Month>()
+  for line in block.body.filter(line => line.keyword is "month" | "festival") {
+    line.read((edit words) => {
+      month = read_month(edit words, is_festival: line.keyword == "festival")
+      names.define(month.name, :month(months.size))
+      months.push(month)
+    })
+  }
+
+  for line in block.lines("leap") {
+    line.read((edit words) => read_leap(edit words, names, edit months))
+  }
+
+  months
+}
+
+// "Thaw 30 days". A festival lasts one day unless it says otherwise.
+fn read_month(edit words: Tokens, is_festival: Bool) -> Month {
+  name = words.new_name("a name")
+  days = if is_festival and words.is_at_end() { 1 } else { read_days(edit words, least: 0) }
+  Month { name, days, is_festival }
+}
+
+fn read_days(edit words: Tokens, least: Int) -> Int {
+  count = words.number("a number of days", least, max_year_days)
+  words.need_unit("day")
+  count
+}
+
+// "1 day in Thaw every 4 years", or "30 days in Second Seed in years 3, 6, 8 of 19".
+fn read_leap(edit words: Tokens, names: Names, edit months: List<Month>) {
+  days = read_days(edit words, least: 1)
+  words.need("in")
+  name = words.name("a month or a festival")
+  some(:month(index)) =
+    names.get(name) else fail problem("there's no month or festival called \"{name}\"")
+
+  years = if words.eat("every") {
+    read_multiples(edit words)
+  } else if words.eat("in") {
+    read_listed_years(edit words)
+  } else {
+    fail words.unexpected("\"every\" or \"in years\"")
+  }
+
+  months[index].leaps.push(Leap { days, years })
+}
+
+fn read_interval(edit words: Tokens) -> Interval { words.number("a number of years", 1, 1_000_000) }
+
+// "4 years, except every 100, unless every 400"
+fn read_multiples(edit words: Tokens) -> LeapYears {
+  var intervals: List<Interval> = [read_interval(edit words)]
+  words.need_unit("year")
+  while not words.is_at_end() {
+    _ = words.eat(",")
+    words.need(if intervals.size % 2 == 1 { "except every" } else { "unless every" })
+    intervals.push(read_interval(edit words))
+    _ = words.eat("years")
+  }
+
+  :multiples(intervals)
+}
+
+// "years 3, 6, 8 of 19"
+fn read_listed_years(edit words: Tokens) -> LeapYears {
+  words.need_unit("year")
+  var years: List<Int> = [read_interval(edit words)]
+  while words.eat(",") { years.push(read_interval(edit words)) }
+  words.need("of")
+  cycle = read_interval(edit words)
+  if years.first_where(year => year > cycle) is some(late) {
+    fail problem("a cycle of {cycle.with_noun("year")} has no year {late}")
+  }
+
+  :listed(Set.of(years), cycle)
+}
+
+// "Sunday, Moonday, Marketday"
+fn read_week(edit words: Tokens, edit realm: Kingdom) {
+  var names: List<Text> = [words.new_name("a weekday")]
+  while words.eat(",") { names.push(words.new_name("a weekday")) }
+  for at, name in names { realm.names.define(name, :weekday(at)) }
+  realm.week = Week { names }
+}
+
+// "Moonday, 1 Frost 412 is day 0", or "1 Ebb 88 is 3 Thaw 412 in Averon".
+fn read_anchor(edit words: Tokens, world: World, edit realm: Kingdom) {
+  written = read_date(edit words)
+  if written.ruler is not none { fail problem("an anchor needs the calendar's own year") }
+  words.need("is")
+  day = world.read_day(edit words)
+
+  was = realm.day_of(kingdom.WrittenDate { ..written, weekday: none })
+  moved = realm.calendar.moved(was, day)
+    else fail problem("year 1 would begin more than {days.last_day.with_commas()} days from day 0")
+
+  realm.calendar = Frozen.of(moved)
+  if written.weekday is some(name) {
+    weekday = realm.weekday_named(name)
+    own = realm.week else panic("a kingdom with a weekday has a week")
+    realm.week = own.aligned(realm.calendar, day, weekday)
+      else fail problem("{written.month} is outside the week, so it has no weekday")
+  }
+}
+
+// "Winter from 1 Frost"
+fn read_season(edit words: Tokens, edit realm: Kingdom) {
+  name = words.new_name("a name")
+  words.need("from")
+  (day, month) = read_day_and_month(edit words)
+  first = realm.anniversary(day, month)
+  if realm.seasons.first_where(season => season.first == first) is some(other) {
+    fail problem("{other.name} begins on the same day")
+  }
+
+  realm.names.define(name, :season(realm.seasons.size))
+  realm.seasons.push(Season { name, first })
+}
+
+// "Aldric II from 3 Thaw 400"
+fn read_reign(edit words: Tokens, edit realm: Kingdom) {
+  ruler = words.new_name("a ruler")
+  read_accession(edit words, ruler, edit realm)
+  realm.names.define(ruler, :reign(realm.reigns.all.size - 1))
+}
+
+fn read_accession(edit words: Tokens, take ruler: Text?, edit realm: Kingdom) {
+  words.need("from")
+  first = realm.day_of(read_date(edit words))
+  if not realm.reigns.add(Reign { ruler, first }) {
+    fail problem("a reign has to begin after the one above it")
+  }
+}

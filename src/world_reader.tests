@@ -1,0 +1,94 @@
+import ./outline { LineProblem }
+import ./tokens { Problem }
+
+const two_kingdoms = """
+  calendar Vale
+    week Work, Market, Rest
+    month Frost 4 days
+    festival Lamps
+    month Sun 5 days
+    leap 1 day in Sun every 2 years, except every 4, unless every 8
+    anchor Rest, 1 Sun 10 is day 100
+    reign Ann from 2 Frost 10
+    interregnum from 1 Sun, year 2 of Ann
+
+  calendar Isles
+    anchor 2 Ebb 7 is Lamps 10 in Vale
+    leap 3 days in Slack in years 1, 2 of 3
+    month Ebb 3 days
+    month Slack 0 days
+  """
+
+// The date in each calendar, in the file's order.
+fn translated(date: Str) -> List<Text> {
+  world = read_world(two_kingdoms)
+  var words = Tokens.new(date)
+  day = world.read_day(edit words)
+  world.kingdoms.map((_, realm) => realm.date_text(day))
+}
+
+test "anchors link the calendars" {
+  expect translated("day 100") == ["Rest, 1 Sun, year 1 of Ann", "3 Ebb 7"]
+  expect translated("2 Ebb 7 in Isles") == ["Lamps, year 1 of Ann", "2 Ebb 7"]
+  expect translated("6 Sun 10 in Vale") == ["Market, 6 Sun, year 1 of Ann", "2 Ebb 8"]
+  expect translated("1 Sun 11 in Vale") == ["Work, 1 Sun 11", "2 Ebb 9"]
+}
+
+test "leap rules say which years have the day" {
+  expect translated("6 Sun 8 in Vale").size == 2
+  expect translated("6 Sun 12 in Vale") fails Problem {
+    message: "Sun has only 5 days in the year 12",
+  }
+
+  expect translated("6 Sun 9 in Vale") fails Problem {
+    message: "Sun has only 5 days in the year 9",
+  }
+
+  expect translated("1 Slack 9 in Isles") fails Problem {
+    message: "Isles has no Slack in the year 9",
+  }
+}
+
+test "a mistake in a calendar is reported with its line" {
+  (line, message) = each(
+    (
+      "moth B 3 days",
+      "expected one of month, festival, leap, week, anchor, season, reign, interregnum, but found \"moth\"",
+    ),
+    ("month B", "expected a number of days, but found nothing more"),
+    ("month B -1 days", "expected a number of days from 0 to 1,000,000, but found \"-1\""),
+    ("month B 3 days long", "expected nothing more, but found \"long\""),
+    ("month b 3 days", "the name \"b\" has to begin with a capital"),
+    ("season ONE from 2 A", "this calendar already has the name \"ONE\""),
+    ("season Wet from 1 A", "Dry begins on the same day"),
+    ("week Three", "this is a second \"week\" line"),
+    ("leap 1 day in B every 4 years", "there's no month or festival called \"B\""),
+    (
+      "leap 1 day in A every 0 years",
+      "expected a number of years from 1 to 1,000,000, but found \"0\"",
+    ),
+    ("leap 1 day in A in year 5 of 4", "a cycle of 4 years has no year 5"),
+    ("anchor One, F 1 is day 0", "F is outside the week, so it has no weekday"),
+    ("anchor 1 A 1 is 1 A 1 in K", "there's no calendar called \"K\""),
+    ("anchor 1 A, year 1 of Ann is day 0", "an anchor needs the calendar's own year"),
+    (
+      "anchor 1 A 2 is day -1000000000",
+      "year 1 would begin more than 1,000,000,000 days from day 0",
+    ),
+    ("reign Bo from 1 A 5", "a reign has to begin after the one above it"),
+  )
+  start = "calendar K\n week One, Two\n month A 3 days\n festival F\n season Dry from 1 A\n"
+  expect read_world("{start} reign Ann from 1 A 5\n {line}") fails LineProblem { line: 7, message }
+}
+
+test "a calendar needs a month, and a name of its own" {
+  expect read_world("calendar K\n festival F") fails LineProblem {
+    line: 1,
+    message: "K needs a month that has at least one day in every year",
+  }
+
+  expect read_world("{two_kingdoms}\ncalendar VALE") fails LineProblem {
+    line: 16,
+    message: "the name \"VALE\" is taken",
+  }
+}

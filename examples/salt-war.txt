@@ -1,0 +1,38 @@
+# The Salt War: a campaign for two kingdoms under two moons.
+
+calendar Averon
+  week Sunday, Moonday, Forgeday, Marketday, Fieldday, Restday
+  month Frost 45 days
+  festival Midwinter
+  month Thaw 45 days
+  month Seed 45 days
+  month Bloom 45 days
+  festival Midsummer
+  festival Kingsmoot 0 days
+  month Highsun 45 days
+  month Harvest 45 days
+  month Leaffall 45 days
+  month Dusk 45 days
+  festival Yule 3 days
+  leap 1 day in Kingsmoot every 4 years, except every 100, unless every 400
+  anchor Sunday, 1 Frost 412 is day 0
+  season Spring from 23 Thaw
+  season Summer from 23 Bloom
+  season Autumn from 23 Harvest
+  season Winter from 23 Dusk
+  reign Maud from 12 Seed 371
+  interregnum from 3 Dusk 398
+  reign Aldric II from Midwinter 400
+
+calendar Salt Isles
+  week Net, Oar, Sail, Keel, Hearth
+  month Ebb 59 days
+  month Herring 59 days
+  month Calm 59 days
+  month Flood 59 days
+  month Gale 59 days
+  month Wrack 59 days
+  month Drowned Moon 0 days
+  leap 30 days in Drowned Moon in years 3, 6, 8, 11, 14, 17, 19 of 19
+  anchor Oar, 1 Ebb 88 is 20 Thaw 412 in Averon
+  reign Ysolde from 7 Gale 85

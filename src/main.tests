@@ -1,0 +1,38 @@
+// These tests run the real main on a simulated machine.
+import server/scenarios { CommandResult, run_command }
+
+const salt_war: Str = embed "../examples/salt-war.txt"
+
+fn with_tool(scene: fn()) {
+  files = [("war", salt_war), ("typo", "calendar K\n  month A 3 dys\n")]
+  scenarios.run(main, autostart: false, files: files.map(x => (x.0, x.1.bytes)), scene)
+}
+
+fn printed(text: Str) -> CommandResult { CommandResult { stdout: "{text}\n" } }
+
+fn refused(message: Str) -> CommandResult {
+  CommandResult { exit_code: 2, stderr: "omens: {message}\n" }
+}
+
+test "date shows one day in every calendar" with scenarios {
+  date = each("day 45", "Midwinter 412 in Averon", "Oar, 11 Drowned Moon 87 in Salt Isles")
+  with_tool(() => {
+    expect run_command("date war {date}") == printed("""
+      Day 45
+        Averon      Midwinter, year 13 of Aldric II (the year 412, Winter, outside the week)
+        Salt Isles  Oar, 11 Drowned Moon, year 3 of Ysolde (the year 87)
+      """)
+  })
+}
+
+test "mistakes are reported, with exit code 2" with scenarios {
+  with_tool(() => {
+    expect run_command("date none day 1") == refused("none: no such file or folder")
+    expect run_command("date typo day 1") == refused("typo:2: expected \"days\", but found \"dys\"")
+    expect run_command("date war Kingsmoot 500 in Averon")
+      == refused("Averon has no Kingsmoot in the year 500")
+    expect run_command("date war 1 Frost 412")
+      == refused("expected \"in\" and a calendar's name, but found nothing more")
+    expect run_command("date war day 1 2") == refused("expected nothing more, but found \"2\"")
+  })
+}

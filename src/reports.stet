@@ -1,0 +1,30 @@
+// The text that each command prints.
+import unicode
+import ./days { Day }
+import ./kingdom { Kingdom }
+import ./world { World }
+import ./seasons
+
+// One day, in every calendar.
+pub fn day_report(world: World, day: Day) -> Text {
+  rows = world.kingdoms.map((_, realm) => kingdom_row(realm, day))
+  "Day {day}\n{indented_table(rows)}"
+}
+
+fn kingdom_row(realm: Kingdom, day: Day) -> List<Text> {
+  date = realm.calendar.date_of(day)
+  var notes = List<Text>()
+  if realm.regnal_year(day) is not none { notes.push("the year {date.year}") }
+  if seasons.season_at(realm.seasons, date) is some(season) { notes.push(season.name) }
+  if realm.week is not none and realm.calendar.is_outside_week(day) {
+    notes.push("outside the week")
+  }
+
+  var row: List<Text> = [realm.name, realm.date_text(day)]
+  if not notes.is_empty() { row[1].add(" ({notes.join(", ")})") }
+  row
+}
+
+fn indented_table(rows: [List<Text>]) -> Text {
+  unicode.format_table(rows, []).lines().map(line => "  {line}\n").join("")
+}

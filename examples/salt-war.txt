@@ -36,3 +36,8 @@ calendar Salt Isles
   leap 30 days in Drowned Moon in years 3, 6, 8, 11, 14, 17, 19 of 19
   anchor Oar, 1 Ebb 88 is 20 Thaw 412 in Averon
   reign Ysolde from 7 Gale 85
+
+moon Selune every 29.53 days, full on Midwinter 412 in Averon
+moon Vesh every 11.25 days, new on day 42
+cycle Great Fair every 91 days for 4 days from 44 Frost 412 in Averon
+cycle Comet every 2777 days for 20 days from 1 Seed 409 in Averon

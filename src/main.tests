@@ -21,6 +21,9 @@ test "date shows one day in every calendar" with scenarios {
       Day 45
         Averon      Midwinter, year 13 of Aldric II (the year 412, Winter, outside the week)
         Salt Isles  Oar, 11 Drowned Moon, year 3 of Ysolde (the year 87)
+        Selune      full
+        Vesh        first quarter
+        Great Fair  today
       """)
   })
 }

@@ -5,9 +5,14 @@ import ./kingdom { Kingdom }
 import ./world { World }
 import ./seasons
 
-// One day, in every calendar.
+// One day, in every calendar, with its moons and cycles.
 pub fn day_report(world: World, day: Day) -> Text {
-  rows = world.kingdoms.map((_, realm) => kingdom_row(realm, day))
+  var rows = world.kingdoms.map((_, realm) => kingdom_row(realm, day))
+  for _, moon in world.moons { rows.push([moon.name, moon.phase_on(day).label]) }
+  for _, cycle in world.cycles {
+    if cycle.beat.is_on(day) { rows.push([cycle.name, "today"]) }
+  }
+
   "Day {day}\n{indented_table(rows)}"
 }
 

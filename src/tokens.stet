@@ -80,6 +80,15 @@ pub fn Tokens.number(edit self, what: Str, low: Int, high: Int) -> Int {
   fail @unexpected("{what} from {low.with_commas()} to {high.with_commas()}")
 }
 
+// Takes a number that may have a fraction.
+pub fn Tokens.decimal<D: Decimal>(edit self, what: Str) -> D {
+  if not @is_at_number() { fail @unexpected(what) }
+
+  number = D.read(@all[@at]) else fail @unexpected("{what} with at most {D.places} decimal places")
+  @at += 1
+  number
+}
+
 // Takes a name, which may have several words.
 pub fn Tokens.name(edit self, what: Str) -> Text {
   first = @at

@@ -1,11 +1,20 @@
 // All that a campaign file defines.
 import unicode
+import ./beat { Beat }
 import ./days { Day, last_day }
 import ./kingdom { Kingdom, read_date }
+import ./moon { Moon }
 import ./tokens { Tokens, problem }
 
+// Something other than a moon that comes round every so many days, such as a fair or a comet.
+pub data Cycle { name: Text, beat: Beat }
+
 // Each map's key is the `name_key` of a name.
-pub data World { kingdoms: Map<Text, Kingdom> = Map() }
+pub data World {
+  kingdoms: Map<Text, Kingdom> = Map(),
+  moons: Map<Text, Moon> = Map(),
+  cycles: Map<Text, Cycle> = Map(),
+}
 
 pub fn World.kingdom(self, name: Str) -> read Kingdom {
   @kingdoms.get(unicode.name_key(name)) else fail problem("there's no calendar called \"{name}\"")

@@ -92,3 +92,24 @@ test "a calendar needs a month, and a name of its own" {
     message: "the name \"VALE\" is taken",
   }
 }
+
+test "a mistake in a moon or a cycle is reported" {
+  (line, message) = each(
+    ("moon M every 3.9 days, full on day 0", "a moon's period has to be from 4 to 1,000,000 days"),
+    (
+      "moon M every 9.1234567 days, full on day 0",
+      "expected a number of days with at most 6 decimal places, but found \"9.1234567\"",
+    ),
+    ("moon M every 9 days", "expected \"full on\" or \"new on\", but found nothing more"),
+    ("moon Fair every 9 days, new on day 0", "the name \"Fair\" is taken"),
+    (
+      "cycle C every 5 days for 6 days from day 0",
+      "expected a number of days from 1 to 5, but found \"6\"",
+    ),
+    ("  for 3 days", "nothing can be indented below \"cycle\""),
+  )
+  expect read_world("cycle Fair every 9 days from day 0\n{line}") fails LineProblem {
+    line: 2,
+    message,
+  }
+}

@@ -125,6 +125,27 @@ pub spec fn Calendar.week_count(self, day: Day) -> Int {
   @week_days.exact_start(@days.tile_at(day - @epoch)) + in_month
 }
 
+// The first day after the month or festival that `day` is in.
+pub fn Calendar.month_end(self, day: Day) -> Int {
+  claim result > day
+  claim every later: Day {
+    if day <= later < result {
+      @date_of(later).month == @date_of(day).month
+        and @date_of(later).day == @date_of(day).day + later - day
+        and (@is_outside_week(day) or @week_count(later) == @week_count(day) + later - day)
+    }
+  }
+
+  end = day - @days.offset_at(day - @epoch) + @days.length_at(day - @epoch)
+  prove every later: Day {
+    if day <= later < end { @days.tile_at(later - @epoch) == @days.tile_at(day - @epoch) }
+  } by {
+    tiling.only_one_covers(@days, @days.tile_at(day - @epoch), later - @epoch)
+  }
+
+  end
+}
+
 pub fn Date.is_before(self, other: Date) -> Bool {
   (@year, @month, @day) < (other.year, other.month, other.day)
 }

@@ -86,6 +86,15 @@ pub fn Tiling.offset_at(self, position: Position) -> Int {
   position.floor_mod(@period()) - @starts[@tile_at(position).floor_mod(@count())]
 }
 
+// The length of the tile that `position` is in.
+pub fn Tiling.length_at(self, position: Position) -> Int {
+  claim result == @exact_start(@tile_at(position) + 1) - @exact_start(@tile_at(position))
+
+  at = @tile_at(position).floor_mod(@count())
+  proof lengths_repeat(self, @tile_at(position))
+  @starts[at + 1] - @starts[at]
+}
+
 pub proof fn starts_are_in_order(tiling: Tiling, earlier: Int, later: Int) {
   require earlier <= later
   claim tiling.exact_start(earlier) <= tiling.exact_start(later)

@@ -9,9 +9,15 @@ pub data Week { names: List<Text>, first: Int = 0 } where 0 <= first < names.siz
 pub fn Week.weekday(self, calendar: Calendar, day: Day) -> Int? {
   claim (result is none) == calendar.is_outside_week(day)
   claim if result is some(weekday) { 0 <= weekday < @names.size }
+  claim if result is some(weekday) { weekday == @position(calendar, day) }
 
   if calendar.is_outside_week(day) { return none }
   (calendar.week_days_before(day) + @first).floor_mod(@names.size)
+}
+
+// The weekday of a day in the week, for proofs.
+pub spec fn Week.position(self, calendar: Calendar, day: Day) -> Int {
+  (calendar.week_count(day) + @first).floor_mod(@names.size)
 }
 
 // Returns the week in which `day` falls on `weekday`, or none if that day is outside the week.

@@ -1,0 +1,90 @@
+// Conditions on a day, and the search for the days that meet them.
+//
+// The search doesn't try each day. Every cycle says how long it will stay as it is, and the search
+// leaps to the first day on which all that have to agree could do so.
+import ./days { Day, last_day }
+import ./facts { Fact, Stretch }
+
+pub type Condition = fact(Fact) | opposite(Condition) | all(List<Condition>) | any(List<Condition>)
+
+pub spec fn Condition.holds(self, day: Day) -> Bool {
+  match self {
+    :fact(fact) => fact.holds(day)
+    :opposite(inner) => not inner.holds(day)
+    :all(parts) => every part in parts { part.holds(day) }
+    :any(parts) => any part in parts { part.holds(day) }
+  }
+}
+
+spec fn Condition.stays(self, holds: Bool, day: Int, until: Int) -> Bool {
+  every later: Day {
+    if day <= later < until { @holds(later) == holds }
+  }
+}
+
+pub fn Condition.stretch(self, day: Day) -> Stretch {
+  claim result.until > day and @stays(result.holds, day, result.until)
+
+  match self {
+    :fact(fact) => fact.stretch(day)
+    :opposite(inner) => {
+      found = inner.stretch(day)
+      Stretch { holds: not found.holds, until: found.until }
+    }
+    :all(parts) => combined(parts, decider: false, day: day)
+    :any(parts) => combined(parts, decider: true, day: day)
+  }
+}
+
+// One part whose answer is `decider` settles the whole, for as long as that part lasts. If there's
+// none, the whole has the other answer until some part may change.
+fn combined(parts: [Condition], decider: Bool, day: Day) -> Stretch {
+  claim result.until > day
+  claim if result.holds == decider {
+    any part in parts { part.stays(decider, day, result.until) }
+  } else {
+    every part in parts { part.stays(not decider, day, result.until) }
+  }
+
+  var settled_until: Int = day, open_until = last_day + 1
+  for at, part in parts {
+    invariant settled_until >= day and open_until > day
+    invariant if settled_until > day {
+      any done in parts[..at] { done.stays(decider, day, settled_until) }
+    } else {
+      every done in parts[..at] { done.stays(not decider, day, open_until) }
+    }
+
+    found = part.stretch(day)
+    if found.holds == decider {
+      settled_until = max(settled_until, found.until)
+    } else {
+      open_until = min(open_until, found.until)
+    }
+  }
+
+  if settled_until > day {
+    Stretch { holds: decider, until: settled_until }
+  } else {
+    Stretch { holds: not decider, until: open_until }
+  }
+}
+
+// Returns the first day from `first` to `last` on which the condition's answer is `wanted`.
+pub fn Condition.find(self, wanted: Bool, first: Day, last: Day) -> Day? {
+  claim if result is some(found) { first <= found <= last and @holds(found) == wanted }
+  claim every day: Day {
+    if first <= day < (result else last + 1) { @holds(day) != wanted }
+  }
+
+  var next: Int = first
+  while next <= last {
+    invariant first <= next and @stays(not wanted, first, next)
+
+    found = @stretch(next)
+    if found.holds == wanted { return next }
+    next = found.until
+  }
+
+  none
+}

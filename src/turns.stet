@@ -1,0 +1,86 @@
+// Divides a campaign's days into turns, which count from 1.
+import ./condition { Condition }
+import ./days { Day, last_day }
+
+// The start of every turn is kept in memory.
+pub const max_campaign_days = 10_000_000
+
+pub type Count = Int where 1 <= it <= max_campaign_days
+
+// `starts` has each turn's first day, and then the day after the campaign.
+pub type Turns { starts: List<Day> }
+  claim @starts.size >= 2
+  claim every i in 0..@starts.size {
+    every j in i + 1..@starts.size { @starts[i] < @starts[j] }
+  }
+
+// The turn that would end too late, or never.
+pub data Endless { turn: Int }
+
+// Turns whose lengths go round and round `lengths`.
+pub fn Turns.repeating(first: Day, count: Count, lengths: [Count]) -> Turns {
+  require lengths.size > 0
+
+  Turns.made(first, count, (turn, start) => Day.of(start + lengths[(turn - 1) % lengths.size]))
+}
+
+// After the first, a turn starts on each day that meets the condition.
+pub fn Turns.starting_when(first: Day, count: Count, condition: Condition) -> Turns {
+  Turns.made(
+    first,
+    count,
+    (_, start) => condition.find(true, try Day.of(start + 1), latest_end(first)),
+  )
+}
+
+fn latest_end(first: Day) -> Day { min(first + max_campaign_days, last_day) }
+
+// `end_of` is given a turn and its first day, and returns the next turn's first day.
+fn Turns.made(first: Day, count: Count, end_of: fn(Int, Day) -> Day?) -> Turns {
+  var starts: List<Day> = [first]
+  for turn in 1..count + 1 {
+    invariant starts.size == turn
+    invariant every i in 0..starts.size {
+      every j in i + 1..starts.size { starts[i] < starts[j] }
+    }
+
+    end = end_of(turn, starts[turn - 1]) else fail Endless { turn }
+    if end > latest_end(first) { fail Endless { turn } }
+    if end <= starts[turn - 1] { panic("a turn has at least one day") }
+    starts.push(end)
+  }
+
+  Turns { starts }
+}
+
+pub fn Turns.count(self) -> Int { @starts.size - 1 }
+
+pub fn Turns.first_day(self) -> Day { @starts[0] }
+
+pub fn Turns.last_day(self) -> Day { @starts[@count()] - 1 }
+
+pub fn Turns.first_day_of(self, turn: Int) -> Day {
+  require 1 <= turn <= @count()
+
+  @starts[turn - 1]
+}
+
+pub fn Turns.last_day_of(self, turn: Int) -> Day {
+  require 1 <= turn <= @count()
+
+  @starts[turn] - 1
+}
+
+pub spec fn Turns.has(self, turn: Int, day: Int) -> Bool {
+  1 <= turn < @starts.size and @starts[turn - 1] <= day < @starts[turn]
+}
+
+// Returns none for a day outside the campaign.
+pub fn Turns.turn_of(self, day: Day) -> Int? {
+  // Each day of the campaign is in exactly one turn.
+  claim (result is not none) == (@first_day() <= day <= @last_day())
+  claim every turn: Int { @has(turn, day) == (result == turn) }
+
+  begun = @starts.partition_point(start => start <= day)
+  if 1 <= begun <= @count() { begun } else { none }
+}

@@ -7,6 +7,11 @@ import ./facts { Fact, Stretch }
 
 pub type Condition = fact(Fact) | opposite(Condition) | all(List<Condition>) | any(List<Condition>)
 
+// One of the things that an event needs, as the designer wrote it.
+pub data Clause { text: Text, condition: Condition }
+
+pub fn all_of(clauses: [Clause]) -> Condition { :all(clauses.map(clause => clause.condition)) }
+
 pub spec fn Condition.holds(self, day: Day) -> Bool {
   match self {
     :fact(fact) => fact.holds(day)

@@ -19,6 +19,14 @@ pub fn season_at(seasons: [Season], date: Date) -> Season? {
   (if begun.is_empty() { seasons } else { begun[..] }).max_by(season => season.first)
 }
 
+// Where the season that begins at `first` ends, which is earlier in the year for the last season.
+pub fn next_start(seasons: [Season], first: Anniversary) -> Anniversary {
+  require seasons.size > 0
+
+  starts = seasons.map(season => season.first).sorted()
+  starts.first_where(start => start > first) else starts[0]
+}
+
 test "the last season runs on into the next year" {
   seasons: List<Season> = [
     Season { name: "Winter", first: Anniversary { month: 10, day: 15 } },

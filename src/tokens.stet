@@ -35,6 +35,13 @@ pub fn Tokens.is_at_end(self) -> Bool { @at == @all.size }
 
 pub fn Tokens.is_at_number(self) -> Bool { @all.get(@at) is some(token) and is_number(token) }
 
+pub fn Tokens.position(self) -> Size { @at }
+
+// What has been read since a position, with its spacing tidied.
+pub fn Tokens.text_since(self, start: Size) -> Text {
+  @all[start..@at].join(" ").replace(" ,", ",").replace("( ", "(").replace(" )", ")")
+}
+
 pub fn Tokens.unexpected(self, wanted: Str) -> Problem {
   match @all.get(@at) {
     some(token) => problem("expected {wanted}, but found \"{token}\"")

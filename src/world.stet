@@ -34,3 +34,9 @@ pub fn World.read_day(self, edit words: Tokens) -> Day {
   written = read_date(edit words)
   @read_kingdom(edit words).day_of(written)
 }
+
+// Reads a day, and returns its first and last days.
+pub fn World.read_span(self, edit words: Tokens) -> (Day, Day) {
+  day = @read_day(edit words)
+  (day, day)
+}

@@ -41,3 +41,26 @@ moon Selune every 29.53 days, full on Midwinter 412 in Averon
 moon Vesh every 11.25 days, new on day 42
 cycle Great Fair every 91 days for 4 days from 44 Frost 412 in Averon
 cycle Comet every 2777 days for 20 days from 1 Seed 409 in Averon
+
+campaign The Salt War
+  start 1 Frost 412 in Averon
+  turns 48 of 30 days
+
+event Blood Market
+  when Selune is full and Vesh is full
+  when Marketday in Averon and Winter in Averon
+
+event The King's Peace
+  when Midwinter in Averon or Yule in Averon or Kingsmoot in Averon
+
+event Smugglers' Tide
+  when Selune is new and (Sail in Salt Isles or Keel in Salt Isles) and not Summer in Averon
+
+event Fair of Strangers
+  when Great Fair and after turn 2 and before turn 14
+
+event The Hairy Star
+  when Comet
+
+event Midwinter Market
+  when Midwinter in Averon and Marketday in Averon and Aldric II in Averon

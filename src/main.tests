@@ -18,13 +18,22 @@ test "date shows one day in every calendar" with scenarios {
   date = each("day 45", "Midwinter 412 in Averon", "Oar, 11 Drowned Moon 87 in Salt Isles")
   with_tool(() => {
     expect run_command("date war {date}") == printed("""
-      Day 45
+      Day 45, in turn 2
         Averon      Midwinter, year 13 of Aldric II (the year 412, Winter, outside the week)
         Salt Isles  Oar, 11 Drowned Moon, year 3 of Ysolde (the year 87)
         Selune      full
         Vesh        first quarter
         Great Fair  today
+        Event       The King's Peace
       """)
+  })
+}
+
+test "date places a day in the campaign" with scenarios {
+  with_tool(() => {
+    expect run_command("date war turn 3").stdout.starts_with("Day 60, in turn 3\n")
+    expect run_command("date war day -1").stdout.starts_with("Day -1, before the campaign\n")
+    expect run_command("date war day 1440").stdout.starts_with("Day 1440, after the campaign\n")
   })
 }
 

@@ -62,6 +62,12 @@ pub fn Block.single(self, keyword: Str) -> Line? {
   lines.first()
 }
 
+pub fn Block.required(self, keyword: Str) -> Line { @single(keyword) else fail @missing(keyword) }
+
+pub fn Block.missing(self, keyword: Str) -> LineProblem {
+  @head.problem("this {@head.keyword} needs an indented \"{keyword}\" line")
+}
+
 test "comments and blank lines are skipped, and keep their numbers" {
   expect blocks("\u{feff}# note\r\na  b c # d\r\n\r\n\te\r\n") == [
     Block {

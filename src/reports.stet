@@ -1,11 +1,12 @@
 // The text that each command prints.
 import unicode
+import ./condition { all_of }
 import ./days { Day }
 import ./kingdom { Kingdom }
 import ./world { World }
 import ./seasons
 
-// One day, in every calendar, with its moons and cycles.
+// One day, in every calendar, with its moons, cycles and events.
 pub fn day_report(world: World, day: Day) -> Text {
   var rows = world.kingdoms.map((_, realm) => kingdom_row(realm, day))
   for _, moon in world.moons { rows.push([moon.name, moon.phase_on(day).label]) }
@@ -13,7 +14,23 @@ pub fn day_report(world: World, day: Day) -> Text {
     if cycle.beat.is_on(day) { rows.push([cycle.name, "today"]) }
   }
 
-  "Day {day}\n{indented_table(rows)}"
+  for _, event in world.events {
+    if all_of(event.clauses).stretch(day).holds { rows.push(["Event", event.title]) }
+  }
+
+  "Day {day}{place_in_campaign(world, day)}\n{indented_table(rows)}"
+}
+
+fn place_in_campaign(world: World, day: Day) -> Text {
+  campaign = world.campaign else return ""
+  match campaign.turns.turn_of(day) {
+    some(turn) => ", in turn {turn}"
+    none => if day < campaign.turns.first_day() {
+      ", before the campaign"
+    } else {
+      ", after the campaign"
+    }
+  }
 }
 
 fn kingdom_row(realm: Kingdom, day: Day) -> List<Text> {

@@ -96,6 +96,13 @@ pub fn Tokens.decimal<D: Decimal>(edit self, what: Str) -> D {
   number
 }
 
+// Takes all that's left, which may be any text.
+pub fn Tokens.skip_rest(edit self, what: Str) {
+  if @is_at_end() { fail @unexpected(what) }
+
+  @at = @all.size
+}
+
 // Takes a name, which may have several words.
 pub fn Tokens.name(edit self, what: Str) -> Text {
   first = @at

@@ -1,19 +1,26 @@
 // All that a campaign file defines.
 import unicode
 import ./beat { Beat }
+import ./condition { Clause }
 import ./days { Day, last_day }
 import ./kingdom { Kingdom, read_date }
 import ./moon { Moon }
 import ./tokens { Tokens, problem }
+import ./turns { Turns }
 
 // Something other than a moon that comes round every so many days, such as a fair or a comet.
 pub data Cycle { name: Text, beat: Beat }
+
+pub data Event { title: Text, line: Int, clauses: List<Clause> }
+pub data Campaign { title: Text, turns: Turns }
 
 // Each map's key is the `name_key` of a name.
 pub data World {
   kingdoms: Map<Text, Kingdom> = Map(),
   moons: Map<Text, Moon> = Map(),
   cycles: Map<Text, Cycle> = Map(),
+  events: Map<Text, Event> = Map(),
+  campaign: Campaign? = none,
 }
 
 pub fn World.kingdom(self, name: Str) -> read Kingdom {
@@ -27,16 +34,23 @@ pub fn World.read_kingdom(self, edit words: Tokens) -> read Kingdom {
   @kingdom(words.name("a calendar"))
 }
 
-// Reads "day 17" or "3 Thaw 412 in Averon".
-pub fn World.read_day(self, edit words: Tokens) -> Day {
-  if words.eat("day") { return words.number("a day", -last_day, last_day) }
-
-  written = read_date(edit words)
-  @read_kingdom(edit words).day_of(written)
-}
-
-// Reads a day, and returns its first and last days.
+// Reads "day 17", "3 Thaw 412 in Averon" or "turn 5", and returns its first and last days.
 pub fn World.read_span(self, edit words: Tokens) -> (Day, Day) {
-  day = @read_day(edit words)
+  if words.eat("turn") {
+    campaign = @campaign else fail problem("there are no turns until the campaign has been defined")
+    turn = words.number("a turn", 1, campaign.turns.count())
+    return (campaign.turns.first_day_of(turn), campaign.turns.last_day_of(turn))
+  }
+
+  day = if words.eat("day") {
+    Day(words.number("a day", -last_day, last_day))
+  } else {
+    written = read_date(edit words)
+    @read_kingdom(edit words).day_of(written)
+  }
+
   (day, day)
 }
+
+// Where one day is needed, a turn stands for its first.
+pub fn World.read_day(self, edit words: Tokens) -> Day { @read_span(edit words).0 }

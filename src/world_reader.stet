@@ -1,10 +1,14 @@
 // Reads a campaign file. A block can only use the names that are defined above it.
 import unicode
+import ./condition { Clause, all_of }
+import ./condition_reader { read_clauses }
+import ./days { Day, last_day }
 import ./kingdom_reader { read_kingdom }
 import ./moon { Moon, Period, Phase }
 import ./outline { Block }
 import ./tokens { Tokens, problem }
-import ./world { Cycle, World }
+import ./turns { Count, Endless, Turns, max_campaign_days }
+import ./world { Campaign, Cycle, Event, World }
 import ./beat
 
 pub fn read_world(text: Str) -> World {
@@ -14,8 +18,10 @@ pub fn read_world(text: Str) -> World {
       "calendar" => add_kingdom(edit world, block)
       "moon" => add_moon(edit world, block)
       "cycle" => add_cycle(edit world, block)
+      "campaign" => add_campaign(edit world, block)
+      "event" => add_event(edit world, block)
       else => fail block.head.problem(
-        "expected calendar, moon or cycle, but found \"{block.head.keyword}\""
+        "expected calendar, moon, cycle, campaign or event, but found \"{block.head.keyword}\""
       )
     }
   }
@@ -75,6 +81,69 @@ fn add_cycle(edit world: World, block: Block) {
   })
 
   world.cycles[unicode.name_key(added.name)] = added
+}
+
+fn add_campaign(edit world: World, block: Block) {
+  block.allow(["start", "turns"])
+  if world.campaign is not none { fail block.head.problem("this is a second campaign") }
+
+  title = read_title(block)
+  first = block.required("start").read((edit words) => world.read_day(edit words))
+  made = block.required("turns").read((edit words) => read_turns(edit words, world, first))
+  world.campaign = Campaign { title, turns: made }
+}
+
+// "36 of 10, 10, 11 days", or "24 starting when monthday 1 in Averon".
+fn read_turns(edit words: Tokens, world: World, first: Day) -> Turns {
+  count = words.number("a number of turns", 1, max_campaign_days)
+  {
+    if words.eat("of") {
+      Turns.repeating(first, count, read_lengths(edit words))
+    } else if words.eat("starting when") {
+      Turns.starting_when(first, count, all_of(read_clauses(edit words, world)))
+    } else {
+      fail words.unexpected("\"of\" or \"starting when\"")
+    }
+  } catch Endless(endless) {
+    fail problem(
+      "turn {endless.turn} doesn't end within {max_campaign_days.with_commas()} days of the start, "
+        + "and before day {last_day.with_commas()}"
+    )
+  }
+}
+
+fn read_lengths(edit words: Tokens) -> List<Count> {
+  var lengths = List<Count>()
+  loop {
+    lengths.push(words.number("a number of days", 1, max_campaign_days))
+    if not words.eat(",") { break }
+  }
+
+  words.need_unit("day")
+  lengths
+}
+
+fn add_event(edit world: World, block: Block) {
+  block.allow(["when"])
+  title = read_title(block)
+  key = unicode.name_key(title)
+  if world.events.get(key) is some(other) {
+    fail block.head.problem("the event on line {other.line} has the same title")
+  }
+
+  var clauses = List<Clause>()
+  for line in block.lines("when") {
+    clauses.append(line.read((edit words) => read_clauses(edit words, world)))
+  }
+
+  if clauses.is_empty() { fail block.missing("when") }
+
+  world.events[key] = Event { title, line: block.head.number, clauses }
+}
+
+fn read_title(block: Block) -> Text {
+  block.head.read((edit words) => words.skip_rest("a title"))
+  block.head.rest
 }
 
 fn read_unused_name(edit words: Tokens, world: World) -> Text {

@@ -113,3 +113,36 @@ test "a mistake in a moon or a cycle is reported" {
     message,
   }
 }
+
+fn turn_starts(rule: Str) -> List<Int> {
+  world = read_world("{two_kingdoms}\ncampaign C\n start 2 Sun 10 in Vale\n turns {rule}")
+  campaign = world.campaign else panic("the file has a campaign")
+  List.filled_by(campaign.turns.count(), at => Int(campaign.turns.first_day_of(at + 1)))
+}
+
+test "turns have set lengths, or follow a condition" {
+  expect turn_starts("4 of 2, 5 days") == [101, 103, 108, 110]
+  expect turn_starts("4 starting when monthday 1 in Vale") == [101, 106, 111, 116]
+}
+
+test "a mistake in the campaign or an event is reported" {
+  (text, line, message) = each(
+    ("campaign", 1, "expected a title, but found nothing more"),
+    ("campaign C\n start day 0", 1, "this campaign needs an indented \"turns\" line"),
+    (
+      "campaign C\n start day 0\n turns 2 starting when on day 5",
+      3,
+      "turn 2 doesn't end within 10,000,000 days of the start, and before day 1,000,000,000",
+    ),
+    ("campaign C\n start day 0\n turns 1 of 1 day\ncampaign D", 4, "this is a second campaign"),
+    (
+      "campaign C\n start day 0\n turns 1 of 1 day\nevent E\n when on turn 2",
+      5,
+      "expected a turn from 1 to 1, but found \"2\"",
+    ),
+    ("event E\n when on turn 1", 2, "there are no turns until the campaign has been defined"),
+    ("event E", 1, "this event needs an indented \"when\" line"),
+    ("event E\n when on day 1\nevent e", 3, "the event on line 1 has the same title"),
+  )
+  expect read_world(text) fails LineProblem { line, message }
+}

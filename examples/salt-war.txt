@@ -15,7 +15,7 @@ calendar Averon
   month Dusk 45 days
   festival Yule 3 days
   leap 1 day in Kingsmoot every 4 years, except every 100, unless every 400
-  anchor Sunday, 1 Frost 412 is day 0
+  anchor Forgeday, 1 Frost 412 is day 0
   season Spring from 23 Thaw
   season Summer from 23 Bloom
   season Autumn from 23 Harvest

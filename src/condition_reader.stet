@@ -9,6 +9,20 @@ import ./seasons { Anniversary }
 import ./tokens { Tokens, problem }
 import ./world { World }
 
+// Returns the clauses of the event that has this title, or else reads the text as a condition.
+pub fn event_or_condition(world: World, text: Str) -> List<Clause> {
+  if world.events.get(unicode.name_key(text)) is some(event) { return event.clauses }
+
+  var words = Tokens.new(text)
+  {
+    clauses = read_clauses(edit words, world)
+    words.need_end()
+    clauses
+  } catch e {
+    fail problem("no event has that title, and it isn't a condition: {e.message}")
+  }
+}
+
 // Reads a condition, as the clauses that all have to hold.
 pub fn read_clauses(edit words: Tokens, world: World) -> List<Clause> {
   read_alternatives(edit words, world) catch TooDeep {} {

@@ -2,6 +2,9 @@
 import cli
 import io
 import system
+import ./almanac { Almanac }
+import ./condition { all_of }
+import ./condition_reader { event_or_condition }
 import ./outline { LineProblem }
 import ./reports
 import ./tokens { Problem, Tokens }
@@ -10,13 +13,18 @@ import ./world_reader { read_world }
 
 // Links invented calendars, moons and reigns to a game's turns.
 type Command =
-  // show a day, such as "3 Thaw 412 in Averon", in every calendar
-  | date(file: cli.File, date: Words)
+  | date(file: cli.File, date: Words)           // show one day in every calendar
+  | find(file: cli.File, event: Words, Dating)  // list the turns of an event or a condition
 
-// A date may be one argument or several.
+// A date, a title or a condition may be one argument or several.
 type Words = List<Text> where it.size > 0
 
+data Dating {
+  calendar: Text?,  // give dates in this calendar, and not the file's first
+}
+
 Command is cli.Cli
+Dating is cli.Cli { calendar as "--in CALENDAR" }
 
 fn load(file: cli.File) -> World {
   read_world(io.read_text(file.path())) catch LineProblem(mistake) {
@@ -32,9 +40,26 @@ fn show_date(world: World, date: Words) -> u8 {
   0
 }
 
+fn find(world: World, event: Words, options: Dating) -> u8 {
+  book = Almanac(world, options.calendar)
+  wanted = all_of(event_or_condition(world, event.join(" ")))
+  var count = 0
+  io.with_stdout(add => {
+    for turn in 1..=book.campaign.turns.count() {
+      for line in book.matches(wanted, turn) {
+        add(line)
+        count += 1
+      }
+    }
+  })
+
+  if count == 0 { 1 } else { 0 }
+}
+
 fn run(command: Command) -> u8 {
   match command {
     :date(file, date) => show_date(load(file), date)
+    :find(file, event, options) => find(load(file), event, options)
   }
 }
 

@@ -1,5 +1,5 @@
 // These tests run the real main on a simulated machine.
-import server/scenarios { CommandResult, run_command }
+import server/scenarios { CommandResult, run_command, write_file }
 
 const salt_war: Str = embed "../examples/salt-war.txt"
 
@@ -46,5 +46,31 @@ test "mistakes are reported, with exit code 2" with scenarios {
     expect run_command("date war 1 Frost 412")
       == refused("expected \"in\" and a calendar's name, but found nothing more")
     expect run_command("date war day 1 2") == refused("expected nothing more, but found \"2\"")
+  })
+}
+
+test "find lists the turns of an event, or of any condition" with scenarios {
+  with_tool(() => {
+    expect run_command("find war blood market")
+      == printed("Turn 12: Marketday, 23 Dusk, year 13 of Aldric II")
+    expect run_command("find war Great Fair and before turn 6 --in 'Salt Isles'") == printed("""
+      Turn 2: Hearth, 9 Drowned Moon, year 3 of Ysolde (4 days)
+      Turn 5: Net, 11 Herring, year 4 of Ysolde (4 days)
+      """)
+    expect run_command("find war Frost in Averon and before turn 3")
+      == printed("Turn 1: Forgeday, 1 Frost, year 13 of Aldric II (45 days, into turn 2)")
+    expect run_command("find war Comet").exit_code == 1
+  })
+}
+
+test "find refuses what it doesn't know" with scenarios {
+  with_tool(() => {
+    expect run_command("find war Comet --in Oz") == refused("there's no calendar called \"Oz\"")
+    expect run_command("find war Oz is full")
+      == refused("no event has that title, and it isn't a condition: there's no moon called \"Oz\"")
+    write_file("bare", "calendar K\n  month A 3 days\n")
+    expect run_command("find bare A in K") == refused("the file has no campaign")
+    write_file("bare", "campaign C\n  start day 0\n  turns 1 of 1 day\n")
+    expect run_command("find bare on day 0") == refused("the file has no calendar")
   })
 }

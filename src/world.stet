@@ -27,6 +27,11 @@ pub fn World.kingdom(self, name: Str) -> read Kingdom {
   @kingdoms.get(unicode.name_key(name)) else fail problem("there's no calendar called \"{name}\"")
 }
 
+pub fn World.first_kingdom(self) -> read Kingdom {
+  for _, realm in @kingdoms { return realm }
+  fail problem("the file has no calendar")
+}
+
 // Reads "in Averon".
 pub fn World.read_kingdom(self, edit words: Tokens) -> read Kingdom {
   if not words.eat("in") { fail words.unexpected("\"in\" and a calendar's name") }

@@ -143,16 +143,19 @@ pub fn Kingdom.regnal_year(self, day: Day) -> (Text, Int)? {
   (try @reigns.all[regnal.reign].ruler, regnal.date.year)
 }
 
-// Writes a date in the form that `read_date` reads.
-pub fn Kingdom.date_text(self, day: Day) -> Text {
+pub fn Kingdom.day_and_month(self, day: Day) -> Text {
   date = @calendar.date_of(day)
   month = @calendar.months[date.month]
+  if is_single_day(month) { month.name } else { "{date.day} {month.name}" }
+}
+
+// Writes a date in the form that `read_date` reads.
+pub fn Kingdom.date_text(self, day: Day) -> Text {
   weekday = if @weekday_name(day) is some(name) { "{name}, " } else { "" }
-  number = if is_single_day(month) { "" } else { "{date.day} " }
   year = match @regnal_year(day) {
     some((ruler, count)) => ", year {count} of {ruler}"
-    none => " {date.year}"
+    none => " {@calendar.date_of(day).year}"
   }
 
-  "{weekday}{number}{month.name}{year}"
+  "{weekday}{@day_and_month(day)}{year}"
 }

@@ -7,7 +7,8 @@ import ./condition { all_of }
 import ./condition_reader { event_or_condition }
 import ./outline { LineProblem }
 import ./reports
-import ./tokens { Problem, Tokens }
+import ./tokens { Problem, Tokens, problem }
+import ./turns { Count }
 import ./world { World }
 import ./world_reader { read_world }
 
@@ -15,6 +16,7 @@ import ./world_reader { read_world }
 type Command =
   | date(file: cli.File, date: Words)           // show one day in every calendar
   | find(file: cli.File, event: Words, Dating)  // list the turns of an event or a condition
+  | almanac(file: cli.File, Pages)              // print each turn's dates, moons and events
 
 // A date, a title or a condition may be one argument or several.
 type Words = List<Text> where it.size > 0
@@ -23,12 +25,22 @@ data Dating {
   calendar: Text?,  // give dates in this calendar, and not the file's first
 }
 
+data Pages {
+  first: Count = 1,  // the first turn to print
+  last: Count?,      // the last turn to print
+  calendar: Text?,   // date moons and events in this calendar, and not the file's first
+}
+
 Command is cli.Cli
 Dating is cli.Cli { calendar as "--in CALENDAR" }
 
+Pages is cli.Cli {
+  first as "--from TURN", last as "--to TURN", calendar as "--in CALENDAR"
+}
+
 fn load(file: cli.File) -> World {
   read_world(io.read_text(file.path())) catch LineProblem(mistake) {
-    fail tokens.problem("{file.text()}:{mistake.line}: {mistake.message}")
+    fail problem("{file.text()}:{mistake.line}: {mistake.message}")
   }
 }
 
@@ -56,10 +68,29 @@ fn find(world: World, event: Words, options: Dating) -> u8 {
   if count == 0 { 1 } else { 0 }
 }
 
+fn print_almanac(world: World, options: Pages) -> u8 {
+  book = Almanac(world, options.calendar)
+  count = book.campaign.turns.count()
+  last = options.last else count
+  if max(options.first, last) > count {
+    fail problem("the campaign has only {count.with_noun("turn")}")
+  }
+
+  if options.first > last { fail problem("--from is after --to") }
+
+  io.with_stdout(add => {
+    add("{book.campaign.title}\n")
+    for turn in options.first..=last { add("\n{book.page(turn)}") }
+  })
+
+  0
+}
+
 fn run(command: Command) -> u8 {
   match command {
     :date(file, date) => show_date(load(file), date)
     :find(file, event, options) => find(load(file), event, options)
+    :almanac(file, options) => print_almanac(load(file), options)
   }
 }
 

@@ -74,3 +74,54 @@ test "find refuses what it doesn't know" with scenarios {
     expect run_command("find bare on day 0") == refused("the file has no calendar")
   })
 }
+
+const short_war = """
+  calendar Vale
+    week Work, Rest
+    month Frost 4 days
+    festival Lamps
+    reign Ann from 1 Frost 2
+  moon Pale every 12 days, new on day 0
+  campaign A Short War
+    start day 0
+    turns 3 of 4, 1, 3 days
+  event Thaw
+    when 4 Frost in Vale or Lamps in Vale
+  event Prayers
+    when Rest in Vale and not on turn 3
+  """
+
+test "almanac prints each turn, with its events in order of date" with scenarios {
+  with_tool(() => {
+    write_file("short", short_war)
+    expect run_command("almanac short") == printed("""
+      A Short War
+
+      Turn 1 (4 days)
+        Vale  Work, 1 Frost 1 to Rest, 4 Frost 1
+        Pale  new on 1 Frost
+        * Prayers: Rest, 2 Frost 1
+        * Thaw: Rest, 4 Frost 1 (2 days, into turn 2)
+        * Prayers: Rest, 4 Frost 1
+
+      Turn 2 (1 day)
+        Vale  Lamps 1
+        Pale  waxing
+
+      Turn 3 (3 days)
+        Vale  Work, 1 Frost, year 1 of Ann to Work, 3 Frost, year 1 of Ann
+        Pale  full on 2 Frost
+      """)
+  })
+}
+
+test "almanac prints just the turns that are asked for" with scenarios {
+  with_tool(() => {
+    write_file("short", short_war)
+    expect run_command("almanac short --from 2 --to 2")
+      == printed("A Short War\n\nTurn 2 (1 day)\n  Vale  Lamps 1\n  Pale  waxing")
+    expect run_command("almanac short --from 4") == refused("the campaign has only 3 turns")
+    expect run_command("almanac short --to 4") == refused("the campaign has only 3 turns")
+    expect run_command("almanac short --from 3 --to 2") == refused("--from is after --to")
+  })
+}

@@ -1,4 +1,4 @@
-// The text that each command prints.
+// What the date command prints.
 import unicode
 import ./condition { all_of }
 import ./days { Day }
@@ -47,6 +47,6 @@ fn kingdom_row(realm: Kingdom, day: Day) -> List<Text> {
   row
 }
 
-fn indented_table(rows: [List<Text>]) -> Text {
+pub fn indented_table(rows: [List<Text>]) -> Text {
   unicode.format_table(rows, []).lines().map(line => "  {line}\n").join("")
 }

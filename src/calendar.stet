@@ -146,6 +146,12 @@ pub fn Calendar.month_end(self, day: Day) -> Int {
   end
 }
 
+// The number of days after which the months and their lengths repeat.
+pub fn Calendar.period(self) -> Int { @days.period() }
+
+// How many of those days are in the week.
+pub fn Calendar.week_days_per_period(self) -> Int { @week_days.period() }
+
 pub fn Date.is_before(self, other: Date) -> Bool {
   (@year, @month, @day) < (other.year, other.month, other.day)
 }

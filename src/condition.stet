@@ -4,13 +4,20 @@
 // leaps to the first day on which all that have to agree could do so.
 import ./days { Day, last_day }
 import ./facts { Fact, Stretch }
+import ./leap { common_period }
 
 pub type Condition = fact(Fact) | opposite(Condition) | all(List<Condition>) | any(List<Condition>)
 
 // One of the things that an event needs, as the designer wrote it.
 pub data Clause { text: Text, condition: Condition }
 
-pub fn all_of(clauses: [Clause]) -> Condition { :all(clauses.map(clause => clause.condition)) }
+pub fn all_of(clauses: [Clause]) -> Condition {
+  claim every day: Day {
+    result.holds(day) == every clause in clauses { clause.condition.holds(day) }
+  }
+
+  :all(clauses.map(clause => clause.condition))
+}
 
 pub spec fn Condition.holds(self, day: Day) -> Bool {
   match self {
@@ -92,4 +99,18 @@ pub fn Condition.find(self, wanted: Bool, first: Day, last: Day) -> Day? {
   }
 
   none
+}
+
+// A number of days after which all the condition's cycles repeat together. Returns none if it names
+// a fixed day, or if the number is too large for an Int.
+pub fn Condition.period(self) -> Int? {
+  match self {
+    :fact(fact) => fact.period()
+    :opposite(inner) => inner.period()
+    :all(parts) | :any(parts) => {
+      var days = 1
+      for part in parts { days = try common_period(days, try part.period()) }
+      days
+    }
+  }
 }

@@ -72,3 +72,11 @@ test "three long cycles are combined without trying each day" {
   condition = Condition.all(beats.map(each => Condition.fact(:beat(each))))
   expect condition.find(true, 1, last_day) == 997 * 991 * 983
 }
+
+test "a condition repeats after its period" (months: Sketches, drawn: Drawn) {
+  condition = built(drawn, Frozen.of(samples.calendar_of(samples.with_last_month(months))))
+  period = condition.period() else return
+  for day in -60..60 {
+    expect condition.stretch(day).holds == condition.stretch(day + period).holds
+  }
+}

@@ -79,3 +79,16 @@ fn days_until(calendar: Calendar, wanted: Weekday, day: Day) -> Int? {
     wanted.index + wanted.week.names.size - today
   }
 }
+
+// A number of days after which the fact repeats. Returns none if it doesn't, or not within an Int.
+pub fn Fact.period(self) -> Int? {
+  match self {
+    :since(_) => none
+    :beat(beat) => beat.repeats_after()
+    :reached(calendar, _) | :monthday(calendar, _) => calendar.period()
+    :weekday(calendar, wanted) => {
+      size = wanted.week.names.size
+      calendar.period().checked_mul(size / size.gcd(calendar.week_days_per_period()))
+    }
+  }
+}

@@ -28,3 +28,8 @@ test "a fractional period doesn't drift" {
 test "a moon has one phase on any day" (moon: Moon, day: Day) {
   expect Phase.all.count(phase => moon.beat(phase).is_on(day)) == 1
 }
+
+test "phases repeat once a whole number of periods fills a whole number of days" {
+  moon = Moon { name: "M", period: 11.25, known_phase: :full, known_day: 0 }
+  expect moon.beat(each(Phase.all)).repeats_after() == 45
+}

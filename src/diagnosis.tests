@@ -1,0 +1,40 @@
+import ./condition_reader { event_or_condition }
+import ./world_reader { read_world }
+
+const fairs = """
+  cycle Even every 2 days from day 0
+  cycle Odd every 2 days from day 1
+  cycle Fifth every 5 days from day 0
+  cycle Seventh every 7 days from day 0
+  cycle Rare every 999983 days from day 0
+  cycle Rarer every 1000000 days from day 0
+  """
+
+// The campaign is from day `first` to 19 days later.
+fn diagnosis_of(text: Str, first: Day = 1) -> Diagnosis? {
+  diagnose(event_or_condition(read_world(fairs), text), Turns.repeating(first, 2, [10]))
+}
+
+test "an event on the campaign's first or last day gets no warning" {
+  expect diagnosis_of(each("on day 1", "on day 20", "Even and Seventh")) is none
+}
+
+test "an event that comes too late is given its next day" {
+  expect diagnosis_of("on day 21") == Diagnosis { conflict: ["on day 21"], outlook: :next_on(21) }
+  expect diagnosis_of("Fifth and Odd and Seventh")
+    == Diagnosis { conflict: ["Fifth", "Seventh"], outlook: :next_on(35) }
+}
+
+test "cycles that are out of step can never meet" {
+  expect diagnosis_of("Even and Fifth and Odd and before day 3")
+    == Diagnosis { conflict: ["Even", "Odd"], outlook: :impossible(2) }
+}
+
+test "an event isn't called impossible just because it wasn't found" {
+  expect diagnosis_of("Rare and Rarer")
+    == Diagnosis { conflict: ["Rare", "Rarer"], outlook: :not_within(10_000_000) }
+  expect diagnosis_of("Even and on day 0")
+    == Diagnosis { conflict: ["on day 0"], outlook: :not_within(10_000_000) }
+  expect diagnosis_of("on day 0", first: last_day - 20)
+    == Diagnosis { conflict: ["on day 0"], outlook: :not_within(1) }
+}

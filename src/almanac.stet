@@ -1,12 +1,13 @@
 // What happens in each turn of a campaign, as text.
-import ./condition { Condition, all_of }
+import ./condition { Clause, Condition, all_of }
 import ./days { Day }
+import ./diagnosis { diagnose }
 import ./kingdom { Kingdom }
 import ./moon { Moon, Phase }
 import ./reports
 import ./schedule { Occurrence, occurrences }
 import ./tokens { problem }
-import ./world { Campaign, World }
+import ./world { Campaign, Event, World }
 
 // `home` is the kingdom in whose calendar events are dated.
 pub data Almanac { world: read World, campaign: read Campaign, home: read Kingdom }
@@ -71,4 +72,55 @@ fn Almanac.when(self, found: Occurrence, turn: Int) -> Text {
   last_turn = @campaign.turns.turn_of(found.last) else panic("an occurrence is in the campaign")
   onward = if last_turn == turn { "" } else { ", into turn {last_turn}" }
   "{date} ({(found.last - found.first + 1).with_noun("day")}{onward})"
+}
+
+// A table of how often each event occurs, and in which turns it first and last does.
+pub fn Almanac.summary(self) -> Text {
+  rows = @world.events.map((_, event) => @summary_row(event))
+  days = @campaign.turns.last_day() - @campaign.turns.first_day() + 1
+  length = "{@campaign.turns.count().with_noun("turn")}, {days.with_noun("day")}"
+  "{@campaign.title} ({length})\n{reports.indented_table(rows)}"
+}
+
+fn Almanac.summary_row(self, event: Event) -> List<Text> {
+  condition = all_of(event.clauses)
+  var count = 0, first_turn = 0, last_turn = 0
+  for turn in 1..=@campaign.turns.count() {
+    found = occurrences(condition, @campaign.turns, turn).size
+    if found == 0 { continue }
+    if count == 0 { first_turn = turn }
+    last_turn = turn
+    count += found
+  }
+
+  if count == 0 { return [event.title, "never"] }
+
+  span = if first_turn == last_turn {
+    "in turn {first_turn}"
+  } else {
+    "from turn {first_turn} to turn {last_turn}"
+  }
+
+  [event.title, "{count.with_noun("time")}, {span}"]
+}
+
+// Returns none if the event occurs during the campaign. `name` is what the warning calls it.
+pub fn Almanac.warning(self, name: Str, clauses: [Clause]) -> Text? {
+  found = try diagnose(clauses, @campaign.turns)
+  cause = if found.conflict.size == 1 { "This never holds" } else { "These never hold together" }
+  outlook = match found.outlook {
+    :next_on(day) => {
+      wait = day - @campaign.turns.last_day()
+      "It next occurs {wait.with_noun("day")} after the campaign, on {@home.date_text(day)}."
+    }
+    :impossible(period) =>
+      "It can never occur, as the cycles repeat every {period.with_noun("day")}."
+    :not_within(days) => "Nor does it occur within {days.with_noun("day")} after the campaign."
+  }
+
+  """
+    warning: "{name}" never occurs during the campaign
+      {cause} in that time: {found.conflict.join("; ")}
+      {outlook}
+    """
 }

@@ -27,7 +27,7 @@ pub fn diagnose(clauses: [Clause], turns: Turns) -> Diagnosis? {
 
 fn explain(clauses: [Clause], first: Day, last: Day) -> Diagnosis {
   horizon: Day = min(last + days_to_look_ahead, last_day)
-  if all_of(clauses).find(true, last, horizon) is some(next) {
+  if first_match(clauses, last, horizon) is some(next) {
     return Diagnosis { conflict: texts(conflicting(clauses, first, last)), outlook: :next_on(next) }
   }
 
@@ -46,10 +46,21 @@ fn conflicting(clauses: [Clause], first: Day, last: Day) -> List<Clause> {
   var kept = List.filled_by(clauses.size, at => at)
   for spare in kept.sorted_by(at => clauses[at].condition.period() is not none) {
     others = kept.filter(at => at != spare)
-    if all_of(others.map(at => clauses[at])).find(true, first, last) is none { kept = others }
+    if first_match(others.map(at => clauses[at]), first, last) is none { kept = others }
   }
 
   kept.map(at => clauses[at])
+}
+
+// Cycles that don't meet in one common period never will, so the search can stop there.
+fn first_match(clauses: [Clause], first: Day, last: Day) -> Day? {
+  condition = all_of(clauses)
+  end = match condition.period() {
+    some(period) if period <= last - first => Day(first + period - 1)
+    else => last
+  }
+
+  condition.find(true, first, end)
 }
 
 fn texts(clauses: [Clause]) -> List<Text> { clauses.map(clause => clause.text) }

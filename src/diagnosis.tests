@@ -38,3 +38,8 @@ test "an event isn't called impossible just because it wasn't found" {
   expect diagnosis_of("on day 0", first: last_day - 20)
     == Diagnosis { conflict: ["on day 0"], outlook: :not_within(1) }
 }
+
+test "a match on the last day of the common period is found" {
+  // The cycles repeat every 35 days, which are days 36 to 70.
+  expect first_match(event_or_condition(read_world(fairs), "Fifth and Seventh"), 36, 999) == 70
+}

@@ -14,9 +14,10 @@ import ./world_reader { read_world }
 
 // Links invented calendars, moons and reigns to a game's turns.
 type Command =
-  | date(file: cli.File, date: Words)           // show one day in every calendar
+  | date(file: cli.File, date: Words)  // show one day in every calendar
   | find(file: cli.File, event: Words, Dating)  // list the turns of an event or a condition
-  | almanac(file: cli.File, Pages)              // print each turn's dates, moons and events
+  | almanac(file: cli.File, Pages)  // print each turn's dates, moons and events
+  | check(file: cli.File, Dating)  // count each event, and warn of those that never occur
 
 // A date, a title or a condition may be one argument or several.
 type Words = List<Text> where it.size > 0
@@ -44,7 +45,8 @@ fn load(file: cli.File) -> World {
   }
 }
 
-fn show_date(world: World, date: Words) -> u8 {
+fn show_date(file: cli.File, date: Words) -> u8 {
+  world = load(file)
   var words = Tokens.new(date.join(" "))
   day = world.read_day(edit words)
   words.need_end()
@@ -52,23 +54,47 @@ fn show_date(world: World, date: Words) -> u8 {
   0
 }
 
-fn find(world: World, event: Words, options: Dating) -> u8 {
+fn find(file: cli.File, event: Words, options: Dating) -> u8 {
+  world = load(file)
   book = Almanac(world, options.calendar)
-  wanted = all_of(event_or_condition(world, event.join(" ")))
-  var count = 0
+  name = event.join(" ")
+  clauses = event_or_condition(world, name)
+  if book.warning(name, clauses) is some(warning) {
+    io.print_error(warning)
+    return 1
+  }
+
+  wanted = all_of(clauses)
   io.with_stdout(add => {
     for turn in 1..=book.campaign.turns.count() {
-      for line in book.matches(wanted, turn) {
-        add(line)
-        count += 1
-      }
+      for line in book.matches(wanted, turn) { add(line) }
     }
   })
 
-  if count == 0 { 1 } else { 0 }
+  0
 }
 
-fn print_almanac(world: World, options: Pages) -> u8 {
+// Warns about each event that never occurs during the campaign, and returns how many there are.
+fn warn(book: Almanac, file: cli.File) -> Int {
+  var count = 0
+  for _, event in book.world.events {
+    warning = book.warning(event.title, event.clauses) else continue
+    io.print_error("{file.text()}:{event.line}: {warning}")
+    count += 1
+  }
+
+  count
+}
+
+fn check(file: cli.File, options: Dating) -> u8 {
+  world = load(file)
+  book = Almanac(world, options.calendar)
+  io.write_stdout(book.summary())
+  if warn(book, file) > 0 { 1 } else { 0 }
+}
+
+fn print_almanac(file: cli.File, options: Pages) -> u8 {
+  world = load(file)
   book = Almanac(world, options.calendar)
   count = book.campaign.turns.count()
   last = options.last else count
@@ -83,14 +109,17 @@ fn print_almanac(world: World, options: Pages) -> u8 {
     for turn in options.first..=last { add("\n{book.page(turn)}") }
   })
 
+  _ = warn(book, file)
+
   0
 }
 
 fn run(command: Command) -> u8 {
   match command {
-    :date(file, date) => show_date(load(file), date)
-    :find(file, event, options) => find(load(file), event, options)
-    :almanac(file, options) => print_almanac(load(file), options)
+    :date(file, date) => show_date(file, date)
+    :find(file, event, options) => find(file, event, options)
+    :almanac(file, options) => print_almanac(file, options)
+    :check(file, options) => check(file, options)
   }
 }
 

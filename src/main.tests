@@ -59,7 +59,15 @@ test "find lists the turns of an event, or of any condition" with scenarios {
       """)
     expect run_command("find war Frost in Averon and before turn 3")
       == printed("Turn 1: Forgeday, 1 Frost, year 13 of Aldric II (45 days, into turn 2)")
-    expect run_command("find war Comet").exit_code == 1
+    expect run_command("find war Maud in Averon") == CommandResult {
+      exit_code: 1,
+      stderr: """
+        warning: "Maud in Averon" never occurs during the campaign
+          This never holds in that time: Maud in Averon
+          Nor does it occur within 10,000,000 days after the campaign.
+
+        """,
+    }
   })
 }
 
@@ -123,5 +131,47 @@ test "almanac prints just the turns that are asked for" with scenarios {
     expect run_command("almanac short --from 4") == refused("the campaign has only 3 turns")
     expect run_command("almanac short --to 4") == refused("the campaign has only 3 turns")
     expect run_command("almanac short --from 3 --to 2") == refused("--from is after --to")
+  })
+}
+
+const missed_events = """
+  event Late
+    when Pale is new and Rest in Vale
+  event Never
+    when Lamps in Vale and Work in Vale
+  """
+
+const warnings = """
+  short:14: warning: "Late" never occurs during the campaign
+    These never hold together in that time: Pale is new; Rest in Vale
+    It next occurs 29 days after the campaign, on Rest, 2 Frost, year 7 of Ann.
+  short:16: warning: "Never" never occurs during the campaign
+    These never hold together in that time: Lamps in Vale; Work in Vale
+    It can never occur, as the cycles repeat every 5 days.
+
+  """
+
+test "check counts the events, and exits with 1 if any never occurs" with scenarios {
+  summary = """
+    A Short War (3 turns, 8 days)
+      Thaw     1 time, in turn 1
+      Prayers  2 times, in turn 1
+    """
+  with_tool(() => {
+    write_file("short", short_war)
+    expect run_command("check short") == printed(summary)
+
+    write_file("short", "{short_war}\n{missed_events}")
+    stdout = "{summary}\n  Late     never\n  Never    never\n"
+    expect run_command("check short") == CommandResult { exit_code: 1, stdout, stderr: warnings }
+  })
+}
+
+test "almanac warns about the whole campaign, whichever turns it prints" with scenarios {
+  with_tool(() => {
+    write_file("short", short_war)
+    stdout = run_command("almanac short --from 2").stdout
+    write_file("short", "{short_war}\n{missed_events}")
+    expect run_command("almanac short --from 2") == CommandResult { stdout, stderr: warnings }
   })
 }

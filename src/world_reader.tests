@@ -146,3 +146,32 @@ test "a mistake in the campaign or an event is reported" {
   )
   expect read_world(text) fails LineProblem { line, message }
 }
+
+const salt_war: Str = embed "../examples/salt-war.txt"
+
+table Damage | text: Str {
+  nothing    | ""
+  zero       | "0"
+  negative   | "-1000000000"
+  million    | "1000000"
+  billion    | "1000000000"
+  huge       | "10000000000"
+  fraction   | "-."
+  comma      | ","
+  bracket    | "("
+  line_break | "\n"
+  festival   | "Kingsmoot"
+  accent     | "é"
+}
+
+test "a file with one word replaced is read or refused, and never panics" (
+  position: u16,
+  damage: Damage,
+) {
+  var words = salt_war.split(' ').list()
+  words[Int(position) % words.size] = damage.text
+  _ = read_world(words.join(" ")) catch mistake {
+    expect 1 <= mistake.line <= salt_war.lines().size + 1
+    return
+  }
+}

@@ -5,7 +5,7 @@ import ./diagnosis { diagnose }
 import ./kingdom { Kingdom }
 import ./moon { Moon, Phase }
 import ./reports
-import ./schedule { Occurrence, occurrences }
+import ./schedule { Occurrence, next_matching_turn, occurrences }
 import ./tokens { problem }
 import ./world { Campaign, Event, World }
 
@@ -19,9 +19,18 @@ pub fn Almanac.new(world: World, calendar_name: Text?) -> Almanac {
   Almanac { world, campaign, home }
 }
 
-// A line for each occurrence that belongs to the turn.
-pub fn Almanac.matches(self, event: Condition, turn: Int) -> List<Text> {
-  occurrences(event, @campaign.turns, turn).map(found => "Turn {turn}: {@when(found, turn)}\n")
+// Visits each occurrence in the campaign, in order, with the turn that it belongs to.
+fn Almanac.each_occurrence<E>(self, event: Condition, visit: fn(Int, Occurrence) fails E) {
+  var turn = 0
+  while next_matching_turn(event, @campaign.turns, turn) is some(next) {
+    turn = next
+    for found in occurrences(event, @campaign.turns, turn) { visit(turn, found) }
+  }
+}
+
+// Passes on a line for each occurrence.
+pub fn Almanac.list<E>(self, event: Condition, add: fn(Str) fails E) {
+  @each_occurrence(event, (turn, found) => add("Turn {turn}: {@when(found, turn)}\n"))
 }
 
 // A turn's dates in every calendar, its new and full moons, and then its events in order of date.
@@ -83,15 +92,12 @@ pub fn Almanac.summary(self) -> Text {
 }
 
 fn Almanac.summary_row(self, event: Event) -> List<Text> {
-  condition = all_of(event.clauses)
   var count = 0, first_turn = 0, last_turn = 0
-  for turn in 1..=@campaign.turns.count() {
-    found = occurrences(condition, @campaign.turns, turn).size
-    if found == 0 { continue }
+  @each_occurrence(all_of(event.clauses), (turn, _) => {
     if count == 0 { first_turn = turn }
     last_turn = turn
-    count += found
-  }
+    count += 1
+  })
 
   if count == 0 { return [event.title, "never"] }
 

@@ -64,13 +64,7 @@ fn find(file: cli.File, event: Words, options: Dating) -> u8 {
     return 1
   }
 
-  wanted = all_of(clauses)
-  io.with_stdout(add => {
-    for turn in 1..=book.campaign.turns.count() {
-      for line in book.matches(wanted, turn) { add(line) }
-    }
-  })
-
+  io.with_stdout(add => book.list(all_of(clauses), line => add(line)))
   0
 }
 

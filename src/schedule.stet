@@ -68,6 +68,22 @@ pub fn occurrences(event: Condition, turns: Turns, turn: Int) -> List<Occurrence
   listed
 }
 
+// Returns the first turn later than `after` that has a matching day, so that a caller can leap over
+// the turns between. `after` may be 0.
+pub fn next_matching_turn(event: Condition, turns: Turns, after: Int) -> Int? {
+  require 0 <= after <= turns.count()
+  claim if result is some(next) { after < next <= turns.count() }
+  claim every turn in after + 1..(result else turns.count() + 1) {
+    every day: Day {
+      if turns.has(turn, day) { not event.holds(day) }
+    }
+  }
+
+  if after == turns.count() { return none }
+
+  turns.turn_of(try event.find(true, turns.first_day_of(after + 1), turns.last_day()))
+}
+
 // The first day of the occurrence that a matching day is part of.
 spec fn beginning(event: Condition, turns: Turns, day: Day) -> Day {
   claim result <= day and (day < turns.first_day() or turns.first_day() <= result)

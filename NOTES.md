@@ -15,3 +15,26 @@
 4. An event is never announced for a day on which its conditions don't hold.
 5. I'm warned about every event that never occurs during my campaign, and about no other.
 6. A date that doesn't exist is refused, and never taken for a nearby one.
+
+## Other rules
+- Every calendar has a year 0 and negative years, and its leap rules apply to them too.
+- With no anchor, a calendar's year 1 begins on day 0. If the anchor gives no weekday, the first day
+  of year 1 that's in the week has the week's first name.
+- A festival comes between months, and never in the middle of one. Leap days go at the end of their
+  month or festival, and are outside the week only in a festival.
+- A calendar needs a month that has at least one day in every year.
+- Before the first reign and in an interregnum, dates have the calendar's own year. A date that names
+  a ruler is refused if it's outside that reign, and the last reign never ends.
+- A season that begins on a leap day begins on the next day in other years.
+- A moon is exactly full or new at noon on the day that the file gives. It's new, full or at a
+  quarter only on the one day in which that moment falls. So its period is at least 4 days, and it may
+  have 6 decimal places.
+- Moons and cycles also run backward from the day that the file gives.
+- With `starting when`, the first turn begins at `start`, and each later matching day begins another.
+- An occurrence that's under way when the campaign starts belongs to turn 1, and occurrences are cut
+  off at both ends of the campaign.
+- A warning looks 10,000,000 days past the campaign for the event's next day. It says "can never
+  occur" only if the conflicting cycles repeat together within the days that were searched.
+- Names are matched whatever their case. Within a calendar no two things share a name, and nor do
+  any two calendars, moons or cycles. `find` tries an event's title before a condition.
+- A condition may have 100 levels of parentheses.

@@ -1,3 +1,130 @@
 # omens
 
-A command that links invented calendars, moons and reigns to a game's turns.
+A command that links invented calendars, moons and reigns to a game's turns, and finds the turns on
+which scripted events happen. You describe a campaign in one text file, such as
+[examples/salt-war.txt](examples/salt-war.txt).
+
+Build it with `stet release -o out/omens`, and put `out/` on your PATH.
+
+## Commands
+
+`date` translates a day into every calendar:
+
+    $ omens date examples/salt-war.txt Midwinter 412 in Averon
+    Day 45, in turn 2
+      Averon      Midwinter, year 13 of Aldric II (the year 412, Winter, outside the week)
+      Salt Isles  Oar, 11 Drowned Moon, year 3 of Ysolde (the year 87)
+      Selune      full
+      Vesh        first quarter
+      Great Fair  today
+      Event       The King's Peace
+
+`find` lists the turns of an event, or of a condition that you're trying out:
+
+    $ omens find examples/salt-war.txt "Selune is full and Vesh is full and Winter in Averon"
+    Turn 12: Marketday, 23 Dusk, year 13 of Aldric II
+
+`check` counts each event, and warns about those that never occur:
+
+    $ omens check examples/salt-war.txt
+    The Salt War (48 turns, 1,440 days)
+      Blood Market       1 time, in turn 12
+      The King's Peace   8 times, from turn 2 to turn 39
+      Smugglers' Tide    11 times, from turn 1 to turn 42
+      Fair of Strangers  3 times, from turn 5 to turn 11
+      The Hairy Star     never
+      Midwinter Market   never
+    examples/salt-war.txt:62: warning: "The Hairy Star" never occurs during the campaign
+      This never holds in that time: Comet
+      It next occurs 334 days after the campaign, on Restday, 40 Leaffall, year 17 of Aldric II.
+    examples/salt-war.txt:65: warning: "Midwinter Market" never occurs during the campaign
+      These never hold together in that time: Midwinter in Averon; Marketday in Averon
+      It can never occur, as the cycles repeat every 146,097 days.
+
+`almanac` prints every turn, or some of them, and then gives the same warnings on standard error:
+
+    $ omens almanac examples/salt-war.txt --from 12 --to 12 2>/dev/null
+    The Salt War
+
+    Turn 12 (30 days)
+      Averon      Restday, 13 Dusk, year 13 of Aldric II to Fieldday, 42 Dusk, year 13 of Aldric II
+      Salt Isles  Oar, 30 Gale, year 4 of Ysolde to Net, 59 Gale, year 4 of Ysolde
+      Selune      full on 23 Dusk, new on 38 Dusk
+      Vesh        new on 18 Dusk, full on 23 Dusk, new on 29 Dusk, full on 34 Dusk, new on 40 Dusk
+      * Blood Market: Marketday, 23 Dusk, year 13 of Aldric II
+
+Events are dated in the file's first calendar, unless you choose one with `--in "Salt Isles"`.
+Matching days in a row are one occurrence, which belongs to the turn in which it begins.
+
+The exit code is 1 if `find` or `check` warns, 2 for a mistake in the file or the command, and
+otherwise 0.
+
+## The campaign file
+
+A block is a line at the margin and the indented lines below it. It can use what's defined above
+it. `#` begins a comment. Keywords are in lower case. A name begins with a capital and may have
+several words, but no numbers, commas or parentheses, and none of `and or not is in from every year`.
+The title of a campaign or an event can have any of those.
+
+    calendar Vale
+      week Workday, Marketday, Restday
+      month Frost 30 days                   # Months and festivals go in the year's order.
+      festival Lamps                        # A festival is outside the week. This one is 1 day.
+      month Sun 30 days
+      festival Leapday 0 days               # This exists only in leap years.
+      leap 1 day in Leapday every 4 years, except every 100, unless every 400
+      leap 2 days in Sun in years 3, 6 of 7
+      anchor Restday, 1 Frost 412 is day 0  # Or it "is" a date in a calendar above.
+      season Winter from 20 Sun             # A season lasts until the next one.
+      season Summer from Lamps
+      reign Ann from 3 Sun 400              # So does a reign.
+      interregnum from 1 Frost 420
+
+    moon Pale every 29.53 days, full on Lamps 412 in Vale  # Or "new on".
+    cycle Fair every 40 days for 3 days from day 7
+
+    campaign A Short War
+      start 1 Frost 412 in Vale
+      turns 36 of 10, 10, 11 days           # Or "turns 24 starting when CONDITION".
+
+    event Moon Market
+      when Pale is full and Marketday in Vale
+      when not Summer in Vale               # Every "when" line has to hold.
+
+**A day** is `day 45` in the count that all calendars share, `turn 3` for that turn's first day, or
+a date and its calendar: `3 Sun 412 in Vale`, `Lamps 412 in Vale` or
+`Restday, 1 Frost, year 13 of Ann in Vale`. The weekday is optional, and is checked if you give it.
+
+**A condition** is any of these, combined with `not`, `and`, `or` and parentheses.
+
+| Condition | Holds |
+|-|-|
+| `Pale is full`, `Pale is not new` | in a phase: new, waxing crescent, first quarter, waxing gibbous, full, waning gibbous, last quarter or waning crescent |
+| `Fair` | on the days of a cycle |
+| `Winter in Vale` | in a season, a month, a festival or a reign, or on a weekday |
+| `3 Sun in Vale` | on that date in each year that has it |
+| `monthday 1 in Vale` | on that day of each month, but not of a festival |
+| `on DAY`, `before DAY`, `after DAY` | as it says, and here `turn 3` means the whole turn |
+
+Days run from -1,000,000,000 to 1,000,000,000, and a campaign lasts at most 10,000,000 of them. A
+year, a moon's period or a cycle lasts at most 1,000,000 days, and a calendar's leap rules have to
+repeat within 5,000,000 months and festivals.
+
+## What's proved, and what's tested
+
+Proved, for every calendar, condition and campaign:
+- Every day converts to a calendar's year, month and day, or to a reign's, and back unchanged. A
+  date is never taken for a day that has another date, and later days have later dates.
+- A day outside the week has no weekday and never advances it. Each other day has the next weekday.
+- The search, which leaps from cycle to cycle, finds the first matching day and skips none.
+- Each matching day of the campaign is in an occurrence of exactly one turn, and an occurrence has
+  only matching days.
+- An event is diagnosed as never occurring exactly when no day of the campaign matches it.
+
+Only tested, mostly against models that walk through the days one by one:
+- That months have the lengths that their leap rules give, and that anchors, seasons, the years of a
+  reign, moons' phases and the starts of turns fall where the file says.
+- Reading the file and its conditions, writing dates and reading them back, and printing the
+  results and warnings.
+- A warning's explanation, including that an event can never occur.
+- That no input causes a crash. Arithmetic that isn't proved to fit is checked as the program runs.

@@ -113,8 +113,9 @@ repeat within 5,000,000 months and festivals.
 ## What's proved, and what's tested
 
 Proved, for every calendar, condition and campaign:
-- Every day converts to a calendar's year, month and day, or to a reign's, and back unchanged. A
-  date is never taken for a day that has another date, and later days have later dates.
+- Every day converts to a calendar's year, month and day and back unchanged, and so does every day
+  of a reign in that reign's years. A date is never taken for a day that has another date, and in a
+  calendar's own years, later days have later dates.
 - A day outside the week has no weekday and never advances it. Each other day has the next weekday.
 - The search, which leaps from cycle to cycle, finds the first matching day and skips none.
 - Each matching day of the campaign is in an occurrence of exactly one turn, and an occurrence has

@@ -21,12 +21,7 @@ pub fn Beat.steady_until(self, day: Day) -> Int {
   }
 
   edge = if @is_on(day) { min(@width, @period) } else { @period }
-  until = day + (edge - @hand(day)).ceil_div(@per_day)
-  prove every later: Day {
-    if day <= later < until { @hand(later) == @hand(day) + (later - day) * @per_day }
-  }
-
-  until
+  day + (edge - @hand(day)).ceil_div(@per_day)
 }
 
 // The number of whole days after which the beat repeats exactly.

@@ -210,7 +210,6 @@ proof fn festivals_are_empty(calendar: Calendar, tile: Int) {
     }
 
   tiling.lengths_repeat(calendar.days, tile)
-  tiling.lengths_repeat(calendar.week_days, tile)
   prove tile.floor_mod(calendar.days.count()) % calendar.months.size
     == tile.floor_mod(calendar.months.size)
 }

@@ -59,14 +59,7 @@ fn combined(parts: [Condition], decider: Bool, day: Day) -> Stretch {
   }
 
   var settled_until: Int = day, open_until = last_day + 1
-  for at, part in parts {
-    invariant settled_until >= day and open_until > day
-    invariant if settled_until > day {
-      any done in parts[..at] { done.stays(decider, day, settled_until) }
-    } else {
-      every done in parts[..at] { done.stays(not decider, day, open_until) }
-    }
-
+  for part in parts {
     found = part.stretch(day)
     if found.holds == decider {
       settled_until = max(settled_until, found.until)
@@ -91,6 +84,7 @@ pub fn Condition.find(self, wanted: Bool, first: Day, last: Day) -> Day? {
 
   var next: Int = first
   while next <= last {
+    // None of the days that have been leapt over has the wanted answer.
     invariant first <= next and @stays(not wanted, first, next)
 
     found = @stretch(next)

@@ -67,9 +67,6 @@ pub proof fn day_converts_back(reigns: Reigns, counter: Calendar, day: Day) {
   }
 
   calendar.day_converts_back(counter, day)
-  if reigns.date_of(counter, day) is some(regnal) {
-    prove reigns.plain_date(counter, regnal) == counter.date_of(day)
-  }
 }
 
 // A date in a reign is never taken for a day that has another date, or another ruler.

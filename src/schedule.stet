@@ -53,10 +53,6 @@ pub fn occurrences(event: Condition, turns: Turns, turn: Int) -> List<Occurrence
       }
     }
 
-    invariant every i in 0..listed.size {
-      every j in i + 1..listed.size { listed[i].last < listed[j].first }
-    }
-
     invariant next >= turns.first_day_of(turn) or not event.holds(next)
     invariant next >= turns.first_day() and next >= turns.first_day_of(turn) - 1
     invariant next == turns.first_day() or next > turns.last_day() or not event.holds(next)

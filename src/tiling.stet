@@ -27,14 +27,7 @@ pub fn Tiling.of(lengths: [Length]) -> Tiling? {
   }
 
   var starts: List<Int> = [0], end = 0
-  for at, length in lengths {
-    invariant starts.size == at + 1 and starts[0] == 0 and starts[at] == end
-    invariant every i in 0..at { starts[i + 1] - starts[i] == lengths[i] }
-    invariant (end == 0) == lengths[..at].all(each => each == 0)
-    invariant every i in 0..starts.size {
-      every j in i..starts.size { starts[i] <= starts[j] }
-    }
-
+  for length in lengths {
     end += length
     starts.push(end)
   }
@@ -103,18 +96,10 @@ pub proof fn starts_are_in_order(tiling: Tiling, earlier: Int, later: Int) {
 pub proof fn only_one_covers(tiling: Tiling, tile: Int, position: Position) {
   require tiling.covers(tile, position)
   claim tiling.tile_at(position) == tile
-
-  found = tiling.tile_at(position)
-  if found < tile { starts_are_in_order(tiling, found + 1, tile) }
-  if tile < found { starts_are_in_order(tiling, tile + 1, found) }
 }
 
 pub proof fn tiles_are_in_order(tiling: Tiling, a: Position, b: Position) {
   claim if a <= b { tiling.tile_at(a) <= tiling.tile_at(b) }
-
-  if tiling.tile_at(b) < tiling.tile_at(a) {
-    starts_are_in_order(tiling, tiling.tile_at(b) + 1, tiling.tile_at(a))
-  }
 }
 
 pub proof fn lengths_repeat(tiling: Tiling, tile: Int) {

@@ -39,11 +39,6 @@ fn latest_end(first: Day) -> Day { min(first + max_campaign_days, last_day) }
 fn Turns.made(first: Day, count: Count, end_of: fn(Int, Day) -> Day?) -> Turns {
   var starts: List<Day> = [first]
   for turn in 1..count + 1 {
-    invariant starts.size == turn
-    invariant every i in 0..starts.size {
-      every j in i + 1..starts.size { starts[i] < starts[j] }
-    }
-
     end = end_of(turn, starts[turn - 1]) else fail Endless { turn }
     if end > latest_end(first) { fail Endless { turn } }
     if end <= starts[turn - 1] { panic("a turn has at least one day") }

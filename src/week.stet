@@ -27,7 +27,15 @@ pub fn Week.aligned(self, calendar: Calendar, day: Day, weekday: Int) -> Week? {
   claim if result is some(week) { week.weekday(calendar, day) == weekday }
 
   if calendar.is_outside_week(day) { return none }
+
+  // Without this step, the proof takes a long search.
+  proof shift_cancels(weekday, calendar.week_count(day), @names.size)
   Week { names: @names, first: (weekday - calendar.week_days_before(day)).floor_mod(@names.size) }
+}
+
+proof fn shift_cancels(weekday: Int, count: Int, size: Int) {
+  require 0 <= weekday < size
+  claim (count + (weekday - count).floor_mod(size)).floor_mod(size) == weekday
 }
 
 // A day outside the week never advances the weekday: however many of them come between two days in

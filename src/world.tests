@@ -1,0 +1,76 @@
+// Dates as a user gives and sees them, in drawn calendars that are anchored to each other.
+import random
+import ./model_calendars { Era, Known, Realm, draw_realms, window_size }
+import ./tokens { Problem }
+import ./world_reader { read_world }
+
+fn world_of(realms: [Realm]) -> World { read_world(realms.map(realm => realm.block).join("")) }
+
+fn day_named(world: World, text: Str) -> Day {
+  var words = Tokens.new(text)
+  day = world.read_day(edit words)
+  words.need_end()
+  day
+}
+
+test "each calendar writes the model's date for a day, and reads it back" (seed: u64, era: Era) {
+  var rng = random.new(seed)
+  realms = draw_realms(edit rng, era)
+  world = world_of(realms)
+  for realm in realms {
+    for at, known in realm.days {
+      day = era.first_day + at
+      expect world.kingdom(realm.name).date_text(day) == known.text()
+      expect day_named(world, "{known.text()} in {realm.name}") == day
+      expect day_named(world, "{known.plain_text()} in {realm.name}") == day
+    }
+  }
+}
+
+test "any day comes back unchanged through each calendar in turn" (seed: u64, era: Era, day: Day) {
+  var rng = random.new(seed)
+  world = world_of(draw_realms(edit rng, era))
+  for _, realm in world.kingdoms {
+    expect day_named(world, "{realm.date_text(day)} in {realm.name}") == day
+  }
+}
+
+// Every way of writing each day of the window: with or without its weekday, and its reign.
+fn spellings(realm: Realm, era: Era) -> Map<Text, Int> {
+  var days = Map<Text, Int>()
+  for at, known in realm.days {
+    for weekday in [known.weekday, none] {
+      for reign in [known.reign, none] {
+        days[Known { ..known, weekday, reign }.text()] = era.first_day + at
+      }
+    }
+  }
+
+  days
+}
+
+test "a date that's changed in one part is its own day, or is refused" (seed: u64, era: Era) {
+  var rng = random.new(seed)
+  realms = draw_realms(edit rng, era)
+  world = world_of(realms)
+  for realm in realms {
+    days = spellings(realm, era)
+
+    // These days are more than a year from the window's ends, so it has all that they could mean.
+    for known in realm.days[45..window_size - 45] {
+      other = realm.days[rng.below(window_size)]
+      changed = [
+        Known { ..known, in_year: "{known.day + 1} {known.month}", weekday: none },
+        Known { ..known, in_year: other.in_year, weekday: none },
+        Known { ..known, weekday: other.weekday },
+      ]
+      for date in changed {
+        text = "{date.text()} in {realm.name}"
+        match days.get(date.text()) {
+          some(day) => expect day_named(world, text) == day
+          none => expect day_named(world, text) fails Problem { .. }
+        }
+      }
+    }
+  }
+}

@@ -1,5 +1,8 @@
 // These tests run the real main on a simulated machine.
+import random
 import server/scenarios { CommandResult, run_command, write_file }
+import ./model { draw_model }
+import ./model_calendars { Era, day_words, window_size }
 
 const salt_war: Str = embed "../examples/salt-war.txt"
 
@@ -173,5 +176,17 @@ test "almanac warns about the whole campaign, whichever turns it prints" with sc
     stdout = run_command("almanac short --from 2").stdout
     write_file("short", "{short_war}\n{missed_events}")
     expect run_command("almanac short --from 2") == CommandResult { stdout, stderr: warnings }
+  })
+}
+
+test "date prints what the model does, for a drawn campaign" (seed: u64, era: Era) with scenarios {
+  var rng = random.new(seed)
+  drawn = draw_model(edit rng, era)
+  with_tool(() => {
+    write_file("drawn", drawn.file)
+    for at in [0, window_size - 1] + drawn.starts + drawn.starts.map(start => start - 1) {
+      date = day_words(edit rng, era, drawn.realms, at)
+      expect run_command("date drawn {date}") == CommandResult { stdout: drawn.date_output(at) }
+    }
   })
 }

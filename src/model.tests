@@ -202,3 +202,125 @@ pub fn Model.date_output(self, at: Int) -> Text {
 
   "Day {@era.first_day + at}, {place}\n{table_text(rows)}"
 }
+
+// The first and last days of each run of matching days in the campaign.
+fn Model.runs(self, clauses: [Term]) -> List<(Int, Int)> {
+  var runs = List<(Int, Int)>()
+  for at in @starts[0]..@end() {
+    if not all_hold(clauses, at) { continue }
+    if runs.last()?.1 == at - 1 { runs[runs.size - 1].1 = at } else { runs.push((at, at)) }
+  }
+
+  runs
+}
+
+pub fn Model.occurs(self, clauses: [Term]) -> Bool { not @runs(clauses).is_empty() }
+
+fn Model.run_text(self, home: Realm, first: Int, last: Int) -> Text {
+  onward = if @turn_of(last) > @turn_of(first) { ", into turn {@turn_of(last)}" } else { "" }
+  home.days[first].text() + if first == last { "" } else { " ({last - first + 1} days{onward})" }
+}
+
+pub fn Model.find_output(self, home: Realm, clauses: [Term]) -> Text {
+  @runs(clauses)
+    .map(((first, last)) => "Turn {@turn_of(first)}: {@run_text(home, first, last)}\n")
+    .join("")
+}
+
+fn moon_text(moon: Moon, home: Realm, first: Int, last: Int) -> Text {
+  var marks = List<Text>()
+  for at in first..=last {
+    phase = phase_names[moon.phases[at]]
+    if phase is "new" | "full" { marks.push("{phase} on {home.days[at].in_year}") }
+  }
+
+  if not marks.is_empty() { return marks.join(", ") }
+  if moon.phases[last] is 1..=3 { "waxing" } else { "waning" }
+}
+
+fn Model.page(self, home: Realm, turn: Int) -> Text {
+  (first, last) = (@starts[turn - 1], @starts[turn] - 1)
+  var rows = @realms.map(realm => {
+    ends = if first == last { [first][..] } else { [first, last][..] }
+    (realm.name, ends.map(at => realm.days[at].text()).join(" to "))
+  })
+
+  for moon in @moons { rows.push((moon.name, moon_text(moon, home, first, last))) }
+
+  var page = "Turn {turn} ({(last - first + 1).with_noun("day")})\n{table_text(rows)}"
+  for at in first..=last {
+    for event in @events {
+      (_, end) = @runs(event.clauses).first_where(run => run.0 == at) else continue
+      page.add("  * {event.title}: {@run_text(home, at, end)}\n")
+    }
+  }
+
+  page
+}
+
+pub fn Model.almanac_output(self, home: Realm, first: Int, last: Int) -> Text {
+  var output = "The War\n"
+  for turn in first..=last { output.add("\n{@page(home, turn)}") }
+  output
+}
+
+pub fn Model.check_output(self) -> Text {
+  rows = @events.map(event => {
+    turns = @runs(event.clauses).map(run => @turn_of(run.0))
+    [first, ..] = turns else return (event.title, "never")
+    last = turns[turns.size - 1]
+    span = if first == last { "in turn {first}" } else { "from turn {first} to turn {last}" }
+    (event.title, "{turns.size.with_noun("time")}, {span}")
+  })
+
+  days = @end() - @starts[0]
+  "The War ({@turn_count().with_noun("turn")}, {days.with_noun("day")})\n{table_text(rows)}"
+}
+
+// Several explanations may be true, so this checks the one that's given. `lines` are a warning's.
+pub fn Model.expect_warning(self, home: Realm, name: Str, clauses: [Term], lines: [Str]) {
+  expect lines.size == 3
+  expect lines[0] == "warning: \"{name}\" never occurs during the campaign"
+
+  (cause, listed) = lines[1].cut_text(" in that time: ")
+  conflict = (listed else "").split_text("; ").map(text => {
+    clauses.first_where(clause => clause.text == text) else panic("{text} isn't the event's")
+  })
+
+  expect cause
+    == if conflict.size == 1 { "  This never holds" } else { "  These never hold together" }
+  expect not @occurs(conflict)
+
+  for at in @end()..window_size {
+    if not all_hold(clauses, at) { continue }
+    wait = (at - @end() + 1).with_noun("day")
+    expect lines[2] == "  It next occurs {wait} after the campaign, on {home.days[at].text()}."
+    return
+  }
+
+  if lines[2].strip_prefix("  It can never occur, as the cycles repeat every ") is some(rest) {
+    period = rest.cut(' ').0.to_int() else panic("the period is a small number")
+    expect rest == "{period.with_noun("day")}." and @starts[0] + period <= window_size
+    expect every at in 0..window_size { not all_hold(conflict, at) }
+    expect conflict.all(clause => clause.holds[period..] == clause.holds[..window_size - period])
+  } else {
+    days = (window_size - @end()).with_noun("day")
+    expect lines[2] == "  Nor does it occur within {days} after the campaign."
+  }
+}
+
+// There has to be a warning for each event that never occurs, and for no other.
+pub fn Model.expect_warnings(self, home: Realm, file_name: Str, stderr: Str) {
+  missed = @events.filter(event => not @occurs(event.clauses))
+  lines = stderr.lines()
+  expect lines.size == 3 * missed.size
+  for at, event in missed {
+    (place, heading) = lines[3 * at].cut(' ')
+    expect place == "{file_name}:{event.line}:"
+    @expect_warning(home, event.title, event.clauses, [
+      heading else "",
+      lines[3 * at + 1],
+      lines[3 * at + 2],
+    ])
+  }
+}

@@ -39,6 +39,16 @@ test "an event isn't called impossible just because it wasn't found" {
     == Diagnosis { conflict: ["on day 0"], outlook: :not_within(1) }
 }
 
+test "an event is called impossible only if a whole period of its cycles was searched" {
+  // They repeat every 70 days, and there are that many from the campaign's start to the last day.
+  text = "(Even and Fifth and Seventh) and (Odd and Fifth and Seventh)"
+  expect diagnosis_of(text, first: last_day - 69)?.outlook == :impossible(70)
+  expect diagnosis_of(text, first: last_day - 68)?.outlook == :not_within(49)
+
+  // These two do meet, on day 0.
+  expect diagnosis_of("Rare and Seventh", first: last_day - 999)?.outlook == :not_within(980)
+}
+
 test "a match on the last day of the common period is found" {
   // The cycles repeat every 35 days, which are days 36 to 70.
   expect first_match(event_or_condition(read_world(fairs), "Fifth and Seventh"), 36, 999) == 70

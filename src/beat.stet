@@ -1,5 +1,5 @@
 // Something that comes round at a steady rate, such as a fair or one phase of a moon.
-import ./days { Day }
+import ./days { Day, are_in_step }
 
 // Time is measured in ticks, so that a period needn't be a whole number of days.
 pub type Ticks = Int where 0 <= it <= 4_000_000_000_000
@@ -25,7 +25,23 @@ pub fn Beat.steady_until(self, day: Day) -> Int {
 }
 
 // The number of whole days after which the beat repeats exactly.
-pub fn Beat.repeats_after(self) -> Int { @period / @period.gcd(@per_day) }
+pub fn Beat.repeats_after(self) -> Int {
+  claim result > 0 and result * @per_day % @period == 0
+
+  spec common = @period.gcd(@per_day)
+  prove @period / common * @per_day == @per_day / common * @period
+  proof days.whole_periods_vanish(0, @per_day / common, @period)
+  @period / @period.gcd(@per_day)
+}
+
+pub proof fn beat_repeats(beat: Beat, a: Day, b: Day) {
+  require are_in_step(a, b, beat.repeats_after())
+  claim beat.is_on(a) == beat.is_on(b)
+
+  turns = (b - a) / beat.repeats_after() * (beat.repeats_after() * beat.per_day / beat.period)
+  prove b * beat.per_day == a * beat.per_day + turns * beat.period
+  days.whole_periods_vanish(a * beat.per_day + beat.shift, turns, beat.period)
+}
 
 pub type Days = Int where 1 <= it <= 1_000_000
 

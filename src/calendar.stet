@@ -1,5 +1,5 @@
 // Converts between days and the dates of one calendar.
-import ./days { Day, last_day }
+import ./days { Day, are_in_step, last_day }
 import ./leap { LeapYears, common_period }
 import ./tiling { Length, Tiling }
 
@@ -183,6 +183,23 @@ pub proof fn date_converts_back(calendar: Calendar, date: Date) {
       day - calendar.epoch,
     )
   }
+}
+
+// The months and their lengths repeat, and each period has the same number of days in the week.
+pub proof fn dates_repeat(calendar: Calendar, a: Day, b: Day, times: Int) {
+  require b == a + times * calendar.period()
+  claim calendar.date_of(b).month == calendar.date_of(a).month
+  claim calendar.date_of(b).day == calendar.date_of(a).day
+  claim calendar.week_count(b) == calendar.week_count(a) + times * calendar.week_days_per_period()
+
+  tile = calendar.days.tile_at(a - calendar.epoch)
+  tiling.pattern_repeats(calendar.days, tile, times)
+  tiling.pattern_repeats(calendar.days, tile + 1, times)
+  tiling.pattern_repeats(calendar.week_days, tile, times)
+  tiling.only_one_covers(calendar.days, tile + times * calendar.days.count(), b - calendar.epoch)
+  years = calendar.days.count() / calendar.months.size
+  prove times * calendar.days.count() == times * years * calendar.months.size
+  days.whole_periods_vanish(tile, times * years, calendar.months.size)
 }
 
 // The count passes over the days outside the week, and over no others.

@@ -2,7 +2,7 @@
 //
 // The search doesn't try each day. Every cycle says how long it will stay as it is, and the search
 // leaps to the first day on which all that have to agree could do so.
-import ./days { Day, last_day }
+import ./days { Day, are_in_step, last_day }
 import ./facts { Fact, Stretch }
 import ./leap { common_period }
 
@@ -95,16 +95,78 @@ pub fn Condition.find(self, wanted: Bool, first: Day, last: Day) -> Day? {
   none
 }
 
+pub spec fn Condition.repeats(self, period: Int) -> Bool {
+  period > 0 and every a: Day {
+    every b: Day {
+      if are_in_step(a, b, period) { @holds(a) == @holds(b) }
+    }
+  }
+}
+
 // A number of days after which all the condition's cycles repeat together. Returns none if it names
 // a fixed day, or if the number is too large for an Int.
 pub fn Condition.period(self) -> Int? {
+  claim if result is some(period) { @repeats(period) }
+
   match self {
-    :fact(fact) => fact.period()
+    :fact(fact) => {
+      period = try fact.period()
+      prove every a: Day {
+        every b: Day {
+          if are_in_step(a, b, period) { fact.holds(a) == fact.holds(b) }
+        }
+      } by {
+        facts.fact_repeats(fact, period, a, b)
+      }
+
+      period
+    }
     :opposite(inner) => inner.period()
     :all(parts) | :any(parts) => {
       var days = 1
-      for part in parts { days = try common_period(days, try part.period()) }
+      for at, part in parts {
+        invariant days > 0 and every done in parts[..at] { done.repeats(days) }
+
+        own = try part.period()
+        longer = try common_period(days, own)
+        proof multiples_repeat(part, own, longer)
+        prove every done in parts[..at] { done.repeats(longer) } by {
+          multiples_repeat(done, days, longer)
+        }
+
+        days = longer
+      }
+
       days
     }
+  }
+}
+
+proof fn multiples_repeat(condition: Condition, period: Int, multiple: Int) {
+  require condition.repeats(period), multiple > 0, multiple % period == 0
+  claim condition.repeats(multiple)
+
+  prove every a: Day {
+    every b: Day {
+      if are_in_step(a, b, multiple) { are_in_step(a, b, period) }
+    }
+  } by {
+    days.in_step_for_a_divisor(a, b, multiple, period)
+  }
+}
+
+// A condition that doesn't hold in one whole period never does.
+pub proof fn one_period_settles_it(condition: Condition, period: Int, first: Day) {
+  require condition.repeats(period), first + period - 1 <= last_day
+  require every day: Day {
+    if first <= day < first + period { not condition.holds(day) }
+  }
+
+  claim every day: Day { not condition.holds(day) }
+
+  prove every day: Day { not condition.holds(day) } by {
+    twin = first + (day - first).floor_mod(period)
+    days.whole_periods_vanish(0, (day - first).floor_div(period), period)
+    prove are_in_step(twin, day, period) and not condition.holds(twin)
   }
 }

@@ -1,7 +1,7 @@
 // The simple facts about a day that conditions are made of.
 import ./beat { Beat }
 import ./calendar { Calendar }
-import ./days { Day, last_day }
+import ./days { Day, are_in_step, last_day }
 import ./seasons { Anniversary, anniversary_of }
 import ./week { Week }
 
@@ -82,6 +82,8 @@ fn days_until(calendar: Calendar, wanted: Weekday, day: Day) -> Int? {
 
 // A number of days after which the fact repeats. Returns none if it doesn't, or not within an Int.
 pub fn Fact.period(self) -> Int? {
+  claim if result is some(period) { period > 0 }
+
   match self {
     :since(_) => none
     :beat(beat) => beat.repeats_after()
@@ -89,6 +91,28 @@ pub fn Fact.period(self) -> Int? {
     :weekday(calendar, wanted) => {
       size = wanted.week.names.size
       calendar.period().checked_mul(size / size.gcd(calendar.week_days_per_period()))
+    }
+  }
+}
+
+pub proof fn fact_repeats(fact: Fact, period: Int, a: Day, b: Day) {
+  require fact.period() == period, are_in_step(a, b, period)
+  claim fact.holds(a) == fact.holds(b)
+
+  match fact {
+    :since(_) => {}
+    :beat(steady) => beat.beat_repeats(steady, a, b)
+    :reached(counter, _) | :monthday(counter, _) =>
+      calendar.dates_repeat(counter, a, b, (b - a) / period)
+    :weekday(counter, wanted) => {
+      size = wanted.week.names.size
+      week_days = counter.week_days_per_period()
+      common = size.gcd(week_days)
+      times = (b - a) / period * (size / common)
+      calendar.dates_repeat(counter, a, b, times)
+      weeks = (b - a) / period * (week_days / common)
+      prove times * week_days == weeks * size
+      days.whole_periods_vanish(counter.week_count(a) + wanted.week.first, weeks, size)
     }
   }
 }

@@ -1,4 +1,5 @@
 // A pattern of lengths that repeats forever in both directions, such as the months of a leap cycle.
+import ./days
 
 pub type Length = Int where 0 <= it <= 1_000_000
 
@@ -105,4 +106,11 @@ pub proof fn tiles_are_in_order(tiling: Tiling, a: Position, b: Position) {
 pub proof fn lengths_repeat(tiling: Tiling, tile: Int) {
   claim tiling.exact_start(tile + 1) - tiling.exact_start(tile)
     == tiling.length(tile.floor_mod(tiling.count()))
+}
+
+pub proof fn pattern_repeats(tiling: Tiling, tile: Int, times: Int) {
+  claim tiling.exact_start(tile + times * tiling.count())
+    == tiling.exact_start(tile) + times * tiling.period()
+
+  days.whole_periods_vanish(tile, times, tiling.count())
 }

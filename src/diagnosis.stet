@@ -14,11 +14,45 @@ pub type Outlook =
 // `conflict` has the text of some clauses that never all hold in the campaign.
 pub data Diagnosis { conflict: List<Text>, outlook: Outlook }
 
+pub spec fn all_hold(clauses: [Clause], day: Day) -> Bool {
+  every clause in clauses { clause.condition.holds(day) }
+}
+
+// The clauses don't all hold on any day from `first` to `last`.
+pub spec fn never_meet(clauses: [Clause], first: Int, last: Int) -> Bool {
+  every day: Day {
+    if first <= day <= last { not all_hold(clauses, day) }
+  }
+}
+
+// Whether all that a diagnosis says is so, for a campaign from `first` to `last`.
+pub spec fn Diagnosis.is_true(self, clauses: [Clause], first: Day, last: Day) -> Bool {
+  is_outlook_true = match @outlook {
+    :next_on(day) => last < day and all_hold(clauses, day) and never_meet(clauses, first, day - 1)
+    :impossible(_) => never_meet(clauses, -last_day, last_day)
+    :not_within(days) => never_meet(clauses, first, last + days)
+  }
+
+  is_outlook_true
+    and (every text in @conflict {
+      any clause in clauses { clause.text == text }
+    })
+    and every day: Day {
+      if first <= day <= last {
+        any clause in clauses {
+          @conflict.has(clause.text) and not clause.condition.holds(day)
+        }
+      }
+    }
+}
+
 // Returns none if the event occurs during the campaign.
 pub fn diagnose(clauses: [Clause], turns: Turns) -> Diagnosis? {
   claim (result is not none) == every day: Day {
     if turns.first_day() <= day <= turns.last_day() { not all_of(clauses).holds(day) }
   }
+
+  claim if result is some(found) { found.is_true(clauses, turns.first_day(), turns.last_day()) }
 
   if all_of(clauses).find(true, turns.first_day(), turns.last_day()) is not none { return none }
 
@@ -26,6 +60,9 @@ pub fn diagnose(clauses: [Clause], turns: Turns) -> Diagnosis? {
 }
 
 fn explain(clauses: [Clause], first: Day, last: Day) -> Diagnosis {
+  proved require first <= last and never_meet(clauses, first, last)
+  claim result.is_true(clauses, first, last)
+
   horizon: Day = min(last + days_to_look_ahead, last_day)
   if first_match(clauses, last, horizon) is some(next) {
     return Diagnosis { conflict: texts(conflicting(clauses, first, last)), outlook: :next_on(next) }
@@ -33,7 +70,10 @@ fn explain(clauses: [Clause], first: Day, last: Day) -> Diagnosis {
 
   conflict = conflicting(clauses, first, horizon)
   outlook: Outlook = match all_of(conflict).period() {
-    some(period) if period <= horizon - first + 1 => :impossible(period)
+    some(period) if period <= horizon - first + 1 => {
+      proof condition.one_period_settles_it(all_of(conflict), period, first)
+      :impossible(period)
+    }
     else => :not_within(horizon - last)
   }
 
@@ -43,8 +83,17 @@ fn explain(clauses: [Clause], first: Day, last: Day) -> Diagnosis {
 // Leaves out each clause without which the rest still never hold from `first` to `last`. Those that
 // don't repeat are tried first, since only a conflict between cycles can be shown to be forever.
 fn conflicting(clauses: [Clause], first: Day, last: Day) -> List<Clause> {
+  proved require never_meet(clauses, first, last)
+  claim never_meet(result, first, last)
+  claim every clause in result {
+    any own in clauses { identical(own, clause) }
+  }
+
   var kept = List.filled_by(clauses.size, at => at)
   for spare in kept.sorted_by(at => clauses[at].condition.period() is not none) {
+    invariant every at in kept { 0 <= at < clauses.size }
+    invariant never_meet(kept.map(at => clauses[at]), first, last)
+
     others = kept.filter(at => at != spare)
     if first_match(others.map(at => clauses[at]), first, last) is none { kept = others }
   }
@@ -54,13 +103,20 @@ fn conflicting(clauses: [Clause], first: Day, last: Day) -> List<Clause> {
 
 // Cycles that don't meet in one common period never will, so the search can stop there.
 fn first_match(clauses: [Clause], first: Day, last: Day) -> Day? {
-  condition = all_of(clauses)
-  end = match condition.period() {
-    some(period) if period <= last - first => Day(first + period - 1)
-    else => last
+  claim if result is some(day) { first <= day <= last and all_hold(clauses, day) }
+  claim never_meet(clauses, first, if result is some(day) { day - 1 } else { last })
+
+  event = all_of(clauses)
+  if event.period() is some(period) and period <= last - first {
+    found = event.find(true, first, first + period - 1)
+    if found is none {
+      proof condition.one_period_settles_it(event, period, first)
+    }
+
+    return found
   }
 
-  condition.find(true, first, end)
+  event.find(true, first, last)
 }
 
 fn texts(clauses: [Clause]) -> List<Text> { clauses.map(clause => clause.text) }

@@ -5,7 +5,7 @@ import ./diagnosis { diagnose }
 import ./kingdom { Kingdom }
 import ./moon { Moon, Phase }
 import ./reports
-import ./schedule { Occurrence, next_matching_turn, occurrences }
+import ./schedule { Occurrence, Walk, all_beginnings, is_due, occurrences }
 import ./tokens { problem }
 import ./world { Campaign, Event, World }
 
@@ -19,18 +19,28 @@ pub fn Almanac.new(world: World, calendar_name: Text?) -> Almanac {
   Almanac { world, campaign, home }
 }
 
-// Visits each occurrence in the campaign, in order, with the turn that it belongs to.
-fn Almanac.each_occurrence<E>(self, event: Condition, visit: fn(Int, Occurrence) fails E) {
-  var turn = 0
-  while next_matching_turn(event, @campaign.turns, turn) is some(next) {
-    turn = next
-    for found in occurrences(event, @campaign.turns, turn) { visit(turn, found) }
+// Passes on a line for each occurrence.
+pub fn Almanac.list<E>(self, event: Condition, add: fn(Str) fails E) {
+  // The lines are for the campaign's occurrences, each once and in order, with its own turn.
+  claim before Almanac.add_line(_, turn, found, _) {
+    is_due(event, @campaign.turns, Almanac.add_line.calls.size, turn, found)
+  }
+
+  claim if succeeds {
+    Almanac.add_line.calls.size == all_beginnings(event, @campaign.turns).size
+  }
+
+  var walk = Walk(event, @campaign.turns)
+  while walk.next() is some((turn, found)) {
+    invariant walk.count() == Almanac.add_line.calls.size
+
+    @add_line(turn, found, add)
   }
 }
 
-// Passes on a line for each occurrence.
-pub fn Almanac.list<E>(self, event: Condition, add: fn(Str) fails E) {
-  @each_occurrence(event, (turn, found) => add("Turn {turn}: {@when(found, turn)}\n"))
+// A claim can't name the calls of a callback, so they all go through here.
+fn Almanac.add_line<E>(self, turn: Int, found: Occurrence, add: fn(Str) fails E) {
+  add("Turn {turn}: {@when(found, turn)}\n")
 }
 
 // A turn's dates in every calendar, its new and full moons, and then its events in order of date.
@@ -91,14 +101,33 @@ pub fn Almanac.summary(self) -> Text {
   "{@campaign.title} ({length})\n{reports.indented_table(rows)}"
 }
 
-fn Almanac.summary_row(self, event: Event) -> List<Text> {
-  var count = 0, first_turn = 0, last_turn = 0
-  @each_occurrence(all_of(event.clauses), (turn, _) => {
+data Tally { count: Int, first_turn: Int, last_turn: Int }
+
+fn Almanac.tally(self, event: Condition) -> Tally {
+  spec turns = @campaign.turns
+  spec days = all_beginnings(event, turns)
+  claim result.count == days.size
+  claim if days.size > 0 {
+    turns.has(result.first_turn, days[0]) and turns.has(result.last_turn, days[days.size - 1])
+  }
+
+  var walk = Walk(event, @campaign.turns), count = 0, first_turn = 0, last_turn = 0
+  while walk.next() is some((turn, _)) {
+    invariant count == walk.count() and 0 <= count <= days.size
+    invariant if count > 0 {
+      turns.has(first_turn, days[0]) and turns.has(last_turn, days[count - 1])
+    }
+
     if count == 0 { first_turn = turn }
     last_turn = turn
     count += 1
-  })
+  }
 
+  Tally { count, first_turn, last_turn }
+}
+
+fn Almanac.summary_row(self, event: Event) -> List<Text> {
+  Tally { count, first_turn, last_turn } = @tally(all_of(event.clauses))
   if count == 0 { return [event.title, "never"] }
 
   span = if first_turn == last_turn {

@@ -6,17 +6,56 @@ import ./turns { Turns }
 // Matching days in a row. It's cut off at the ends of the campaign, but not at the end of a turn.
 pub data Occurrence { first: Day, last: Day }
 
-spec fn begins(event: Condition, turns: Turns, day: Day) -> Bool {
+pub spec fn begins(event: Condition, turns: Turns, day: Day) -> Bool {
   event.holds(day) and (day <= turns.first_day() or not event.holds(day - 1))
 }
 
-spec fn is_whole(event: Condition, turns: Turns, found: Occurrence) -> Bool {
+pub spec fn is_whole(event: Condition, turns: Turns, found: Occurrence) -> Bool {
   turns.first_day() <= found.first <= found.last <= turns.last_day()
     and begins(event, turns, found.first)
     and (every day: Day {
       if found.first <= day <= found.last { event.holds(day) }
     })
     and (found.last == turns.last_day() or not event.holds(found.last + 1))
+}
+
+// The days on which the event begins, in order, from the start of the campaign to `last`.
+pub spec fn beginnings(event: Condition, turns: Turns, last: Int) -> [Int] {
+  claim every day in result { turns.first_day() <= day <= last }
+  claim every day: Day {
+    result.has(day) == (turns.first_day() <= day <= last and begins(event, turns, day))
+  }
+
+  claim every i in 0..result.size {
+    every j in i + 1..result.size { result[i] < result[j] }
+  }
+
+  decreases last + days.last_day + 1
+
+  if last < turns.first_day() { return [] }
+
+  earlier = beginnings(event, turns, last - 1)
+  if last <= days.last_day and begins(event, turns, last) { earlier + [last] } else { earlier }
+}
+
+pub proof fn nothing_begins(event: Condition, turns: Turns, after: Int, last: Int) {
+  require after <= last
+  require every day: Day {
+    if after < day <= last and turns.first_day() <= day { not begins(event, turns, day) }
+  }
+
+  claim beginnings(event, turns, last) == beginnings(event, turns, after)
+  decreases last - after
+
+  if after < last { nothing_begins(event, turns, after, last - 1) }
+}
+
+pub proof fn beginnings_grow(event: Condition, turns: Turns, earlier: Int, later: Int) {
+  require earlier <= later
+  claim beginnings(event, turns, earlier).is_prefix_of(beginnings(event, turns, later))
+  decreases later - earlier
+
+  if earlier < later { beginnings_grow(event, turns, earlier, later - 1) }
 }
 
 // Returns the occurrences that belong to a turn, which are those that begin in it.
@@ -36,11 +75,22 @@ pub fn occurrences(event: Condition, turns: Turns, turn: Int) -> List<Occurrence
     every j in i + 1..result.size { result[i].last < result[j].first }
   }
 
+  claim beginnings(event, turns, turns.last_day_of(turn))
+    == beginnings(event, turns, turns.first_day_of(turn) - 1)
+      + result.map(found => Int(found.first))
+
   last = turns.last_day_of(turn)
+  spec start = turns.first_day_of(turn)
+  spec var done = start - 1
   var listed = List<Occurrence>(), next = turns.first_day_of(turn)
 
   // An occurrence that's already under way belongs to an earlier turn.
-  if turn > 1 { next = event.find(false, next - 1, last) else return listed }
+  if turn > 1 {
+    next = event.find(false, next - 1, last) else {
+      proof nothing_begins(event, turns, done, last)
+      return listed
+    }
+  }
 
   while event.find(true, next, last) is some(first) {
     invariant every found in listed {
@@ -56,11 +106,21 @@ pub fn occurrences(event: Condition, turns: Turns, turn: Int) -> List<Occurrence
     invariant next >= turns.first_day_of(turn) or not event.holds(next)
     invariant next >= turns.first_day() and next >= turns.first_day_of(turn) - 1
     invariant next == turns.first_day() or next > turns.last_day() or not event.holds(next)
+    invariant start - 1 <= done <= last and (done < next or done == start - 1)
+    invariant every day: Day {
+      if done < day < next { not begins(event, turns, day) }
+    }
 
+    invariant beginnings(event, turns, done)
+      == beginnings(event, turns, start - 1) + listed.map(found => Int(found.first))
+
+    proof nothing_begins(event, turns, done, first - 1)
+    spec done = first
     next = event.find(false, first, turns.last_day()) else turns.last_day() + 1
     listed.push(Occurrence { first, last: next - 1 })
   }
 
+  proof nothing_begins(event, turns, done, last)
   listed
 }
 
@@ -78,6 +138,85 @@ pub fn next_matching_turn(event: Condition, turns: Turns, after: Int) -> Int? {
   if after == turns.count() { return none }
 
   turns.turn_of(try event.find(true, turns.first_day_of(after + 1), turns.last_day()))
+}
+
+// Goes through a campaign's occurrences, with just one turn's in memory. `listed` has those of
+// `turn`, which is 0 at first, and `at` of them have been given out.
+pub type Walk {
+  pub readonly event: read Condition,
+  pub readonly turns: read Turns,
+  turn: Int = 0,
+  listed: List<Occurrence> = [],
+  at: Int = 0,
+}
+  claim 0 <= @turn <= @turns.count() and 0 <= @at <= @listed.size
+  claim every found in @listed {
+    is_whole(@event, @turns, found) and @turns.has(@turn, found.first)
+  }
+  claim every at, found in @listed {
+    all_beginnings(@event, @turns).get(@count_before() + at) == found.first
+  }
+
+pub spec fn all_beginnings(event: Condition, turns: Turns) -> [Int] {
+  beginnings(event, turns, turns.last_day())
+}
+
+// Whether it's the event's occurrence number `count`, from 0, and `turn` is the one it belongs to.
+pub spec fn is_due(
+  event: Condition,
+  turns: Turns,
+  count: Int,
+  turn: Int,
+  found: Occurrence,
+) -> Bool {
+  all_beginnings(event, turns).get(count) == found.first
+    and is_whole(event, turns, found)
+    and turns.has(turn, found.first)
+}
+
+spec fn end_of(turns: Turns, turn: Int) -> Int {
+  if 1 <= turn <= turns.count() { turns.last_day_of(turn) } else { turns.first_day() - 1 }
+}
+
+spec fn Walk.count_before(self) -> Int {
+  beginnings(@event, @turns, end_of(@turns, @turn)).size - @listed.size
+}
+
+// How many occurrences it has given out.
+pub spec fn Walk.count(self) -> Int { @count_before() + @at }
+
+pub fn Walk.new(event: Condition, turns: Turns) -> Walk {
+  claim identical(result.event, event) and identical(result.turns, turns) and result.count() == 0
+
+  Walk { event, turns }
+}
+
+// Returns the next occurrence and its turn, or none once they've all been given.
+pub fn Walk.next(edit self) -> (Int, Occurrence)? {
+  claim identical(@event, old @event) and identical(@turns, old @turns)
+  claim if result is some((turn, found)) {
+    is_due(@event, @turns, (old self).count(), turn, found) and @count() == (old self).count() + 1
+  } else {
+    (old self).count() == all_beginnings(@event, @turns).size
+  }
+
+  while @at == @listed.size {
+    invariant @count() == (old self).count()
+
+    turn = next_matching_turn(@event, @turns, @turn) else {
+      proof nothing_begins(@event, @turns, end_of(@turns, @turn), @turns.last_day())
+      return none
+    }
+
+    proof nothing_begins(@event, @turns, end_of(@turns, @turn), @turns.first_day_of(turn) - 1)
+    proof beginnings_grow(@event, @turns, @turns.last_day_of(turn), @turns.last_day())
+    @listed = occurrences(@event, @turns, turn)
+    @turn = turn
+    @at = 0
+  }
+
+  @at += 1
+  (@turn, @listed[@at - 1])
 }
 
 // The first day of the occurrence that a matching day is part of.

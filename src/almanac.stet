@@ -5,7 +5,7 @@ import ./diagnosis { diagnose }
 import ./kingdom { Kingdom }
 import ./moon { Moon, Phase }
 import ./reports
-import ./schedule { Occurrence, Walk, all_beginnings, is_due, occurrences }
+import ./schedule { Occurrence, Walk, all_beginnings, begins, is_due, is_whole, occurrences }
 import ./tokens { problem }
 import ./world { Campaign, Event, World }
 
@@ -43,23 +43,87 @@ fn Almanac.add_line<E>(self, turn: Int, found: Occurrence, add: fn(Str) fails E)
   add("Turn {turn}: {@when(found, turn)}\n")
 }
 
+// An occurrence of the event that has this key in the world's events.
+data Omen { key: Str, title: Str, found: Occurrence }
+
+spec fn Almanac.is_omen(self, omen: Omen, turn: Int) -> Bool {
+  @world.events.get(omen.key) is some(event)
+    and omen.title == event.title
+    and is_whole(all_of(event.clauses), @campaign.turns, omen.found)
+    and @campaign.turns.has(turn, omen.found.first)
+}
+
+spec fn has_no_repeat(omens: [Omen]) -> Bool {
+  every i in 0..omens.size {
+    every j in i + 1..omens.size {
+      omens[i].key != omens[j].key or omens[i].found.first != omens[j].found.first
+    }
+  }
+}
+
+// The occurrences of all the events that belong to a turn, in order of date.
+fn Almanac.omens(self, turn: Int) -> List<Omen> {
+  claim every omen in result { @is_omen(omen, turn) }
+  claim every key, event in @world.events {
+    every day: Day {
+      if @campaign.turns.has(turn, day) and begins(all_of(event.clauses), @campaign.turns, day) {
+        any omen in result { omen.key == key and omen.found.first == day }
+      }
+    }
+  }
+
+  claim has_no_repeat(result)
+  claim every i in 1..result.size { result[i - 1].found.first <= result[i].found.first }
+
+  var omens = List<Omen>()
+  for key, event in @world.events {
+    invariant has_no_repeat(omens) and every omen in omens { not _rest.has(omen.key) }
+
+    listed = occurrences(all_of(event.clauses), @campaign.turns, turn)
+    spec earlier = omens
+    for at, found in listed {
+      invariant omens.size == earlier.size + at
+      invariant every i in 0..earlier.size { identical(omens[i], earlier[i]) }
+      invariant every i in earlier.size..omens.size {
+        omens[i].key == key
+          and omens[i].title == event.title
+          and omens[i].found == listed[i - earlier.size]
+      }
+
+      omens.push(Omen { key, title: event.title, found })
+    }
+  }
+
+  omens.sort_by(omen => omen.found.first)
+  omens
+}
+
+fn Almanac.omen_line(self, omen: Omen, turn: Int) -> Text {
+  "  * {omen.title}: {@when(omen.found, turn)}\n"
+}
+
 // A turn's dates in every calendar, its new and full moons, and then its events in order of date.
 pub fn Almanac.page(self, turn: Int) -> Text {
+  claim every omen in @omens(turn) { result.contains(@omen_line(omen, turn)) }
+
+  var page = @heading(turn)
+  omens = @omens(turn)
+  for at, omen in omens {
+    invariant every done in omens[..at] { page.contains(@omen_line(done, turn)) }
+
+    page.add(@omen_line(omen, turn))
+  }
+
+  page
+}
+
+fn Almanac.heading(self, turn: Int) -> Text {
   first = @campaign.turns.first_day_of(turn)
   last = @campaign.turns.last_day_of(turn)
   var rows = @world.kingdoms.map((_, realm) => dates_row(realm, first, last))
   for _, moon in @world.moons { rows.push([moon.name, @moon_summary(moon, turn)]) }
 
-  var omens = List<(Day, Text)>()
-  for _, event in @world.events {
-    for found in occurrences(all_of(event.clauses), @campaign.turns, turn) {
-      omens.push((found.first, "  * {event.title}: {@when(found, turn)}\n"))
-    }
-  }
-
-  omens.sort_by(omen => omen.0)
-  heading = "Turn {turn} ({(last - first + 1).with_noun("day")})"
-  "{heading}\n{reports.indented_table(rows)}{omens.map(omen => omen.1).join("")}"
+  "Turn {turn} ({(last - first + 1).with_noun("day")})\n{reports.indented_table(rows)}"
 }
 
 fn dates_row(realm: Kingdom, first: Day, last: Day) -> List<Text> {

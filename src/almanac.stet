@@ -1,7 +1,7 @@
 // What happens in each turn of a campaign, as text.
 import ./condition { Clause, Condition, all_of }
 import ./days { Day }
-import ./diagnosis { diagnose }
+import ./diagnosis { diagnose, never_meet }
 import ./kingdom { Kingdom }
 import ./moon { Moon, Phase }
 import ./reports
@@ -102,8 +102,20 @@ fn Almanac.omen_line(self, omen: Omen, turn: Int) -> Text {
   "  * {omen.title}: {@when(omen.found, turn)}\n"
 }
 
+// Passes on the campaign's title, and then the pages of the turns from `first` to `last`.
+pub fn Almanac.pages<E>(self, first: Int, last: Int, add: fn(Str) fails E) {
+  require 1 <= first <= last <= @campaign.turns.count()
+  claim before Almanac.add_page(_, turn, _) { turn == first + Almanac.add_page.calls.size }
+  claim if succeeds { Almanac.add_page.calls.size == last - first + 1 }
+
+  add("{@campaign.title}\n")
+  for turn in first..last + 1 { @add_page(turn, add) }
+}
+
+fn Almanac.add_page<E>(self, turn: Int, add: fn(Str) fails E) { add("\n{@page(turn)}") }
+
 // A turn's dates in every calendar, its new and full moons, and then its events in order of date.
-pub fn Almanac.page(self, turn: Int) -> Text {
+fn Almanac.page(self, turn: Int) -> Text {
   claim every omen in @omens(turn) { result.contains(@omen_line(omen, turn)) }
 
   var page = @heading(turn)
@@ -203,8 +215,15 @@ fn Almanac.summary_row(self, event: Event) -> List<Text> {
   [event.title, "{count.with_noun("time")}, {span}"]
 }
 
+pub spec fn Almanac.misses(self, clauses: [Clause]) -> Bool {
+  never_meet(clauses, @campaign.turns.first_day(), @campaign.turns.last_day())
+}
+
 // Returns none if the event occurs during the campaign. `name` is what the warning calls it.
 pub fn Almanac.warning(self, name: Str, clauses: [Clause]) -> Text? {
+  claim (result is not none) == @misses(clauses)
+  claim if result is some(text) { text.starts_with("warning: \"{name}\" never occurs") }
+
   found = try diagnose(clauses, @campaign.turns)
   cause = if found.conflict.size == 1 { "This never holds" } else { "These never hold together" }
   outlook = match found.outlook {

@@ -9,7 +9,7 @@ import ./outline { LineProblem }
 import ./reports
 import ./tokens { Problem, Tokens, problem }
 import ./turns { Count }
-import ./world { World }
+import ./world { Event, World }
 import ./world_reader { read_world }
 
 // Links invented calendars, moons and reigns to a game's turns.
@@ -68,8 +68,27 @@ fn find(file: cli.File, event: Words, options: Dating) -> u8 {
   0
 }
 
+spec fn is_warning(text: [u8], book: Almanac, event: Event) -> Bool {
+  book.warning(event.title, event.clauses) is some(warning) and text.ends_with(warning)
+}
+
 // Warns about each event that never occurs during the campaign, and returns how many there are.
 fn warn(book: Almanac, file: cli.File) -> Int {
+  claim every _, event in book.world.events {
+    if book.misses(event.clauses) {
+      any io.print_error(text) returned _ { is_warning(text, book, event) }
+    }
+  }
+
+  claim before io.print_error(text) {
+    any _, event in book.world.events {
+      book.misses(event.clauses) and is_warning(text, book, event)
+    }
+  }
+
+  claim result >= 0
+    and (result > 0) == any _, event in book.world.events { book.misses(event.clauses) }
+
   var count = 0
   for _, event in book.world.events {
     warning = book.warning(event.title, event.clauses) else continue
@@ -81,6 +100,10 @@ fn warn(book: Almanac, file: cli.File) -> Int {
 }
 
 fn check(file: cli.File, options: Dating) -> u8 {
+  claim if succeeds {
+    any warn(_, _) returned count { (result == 0) == (count == 0) }
+  }
+
   world = load(file)
   book = Almanac(world, options.calendar)
   io.write_stdout(book.summary())
@@ -88,6 +111,8 @@ fn check(file: cli.File, options: Dating) -> u8 {
 }
 
 fn print_almanac(file: cli.File, options: Pages) -> u8 {
+  claim if succeeds { warn called }
+
   world = load(file)
   book = Almanac(world, options.calendar)
   count = book.campaign.turns.count()
@@ -98,13 +123,8 @@ fn print_almanac(file: cli.File, options: Pages) -> u8 {
 
   if options.first > last { fail problem("--from is after --to") }
 
-  io.with_stdout(add => {
-    add("{book.campaign.title}\n")
-    for turn in options.first..=last { add("\n{book.page(turn)}") }
-  })
-
+  io.with_stdout(add => book.pages(options.first, last, text => add(text)))
   _ = warn(book, file)
-
   0
 }
 

@@ -11,10 +11,12 @@ pub type Condition = fact(Fact) | opposite(Condition) | all(List<Condition>) | a
 // One of the things that an event needs, as the designer wrote it.
 pub data Clause { text: Text, condition: Condition }
 
+pub spec fn all_hold(clauses: [Clause], day: Day) -> Bool {
+  every clause in clauses { clause.condition.holds(day) }
+}
+
 pub fn all_of(clauses: [Clause]) -> Condition {
-  claim every day: Day {
-    result.holds(day) == every clause in clauses { clause.condition.holds(day) }
-  }
+  claim every day: Day { result.holds(day) == all_hold(clauses, day) }
 
   :all(clauses.map(clause => clause.condition))
 }

@@ -1,5 +1,5 @@
 // Finds out whether an event misses the whole campaign, and why.
-import ./condition { Clause, all_of }
+import ./condition { Clause, all_hold, all_of }
 import ./days { Day, last_day }
 import ./turns { Turns }
 
@@ -13,10 +13,6 @@ pub type Outlook =
 
 // `conflict` has the text of some clauses that never all hold in the campaign.
 pub data Diagnosis { conflict: List<Text>, outlook: Outlook }
-
-pub spec fn all_hold(clauses: [Clause], day: Day) -> Bool {
-  every clause in clauses { clause.condition.holds(day) }
-}
 
 // The clauses don't all hold on any day from `first` to `last`.
 pub spec fn never_meet(clauses: [Clause], first: Int, last: Int) -> Bool {

@@ -1,6 +1,6 @@
 // What the date command prints.
 import unicode
-import ./condition { all_of }
+import ./condition { all_hold, all_of }
 import ./days { Day }
 import ./kingdom { Kingdom }
 import ./world { World }
@@ -14,11 +14,24 @@ pub fn day_report(world: World, day: Day) -> Text {
     if cycle.beat.is_on(day) { rows.push([cycle.name, "today"]) }
   }
 
-  for _, event in world.events {
-    if all_of(event.clauses).stretch(day).holds { rows.push(["Event", event.title]) }
-  }
+  for title in events_on(world, day) { rows.push(["Event", title]) }
 
   "Day {day}{place_in_campaign(world, day)}\n{indented_table(rows)}"
+}
+
+// The titles of the events whose conditions hold on a day, in the campaign or not.
+fn events_on(world: World, day: Day) -> List<Text> {
+  claim every title: Text {
+    result.has(title)
+      == any _, event in world.events { event.title == title and all_hold(event.clauses, day) }
+  }
+
+  var titles = List<Text>()
+  for _, event in world.events {
+    if all_of(event.clauses).stretch(day).holds { titles.push(event.title) }
+  }
+
+  titles
 }
 
 fn place_in_campaign(world: World, day: Day) -> Text {

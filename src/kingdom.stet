@@ -94,6 +94,9 @@ pub fn Kingdom.weekday_name(self, day: Day) -> Text? {
 }
 
 fn Kingdom.plain_day(self, date: Date) -> Day {
+  claim if succeeds { @calendar.date_of(result) == date }
+
+  proof calendar.date_converts_back(@calendar, date)
   if @calendar.day_of(date) is some(day) { return day }
 
   if @calendar.has_year(date.year) {
@@ -112,18 +115,53 @@ fn Kingdom.plain_day(self, date: Date) -> Day {
 }
 
 fn Kingdom.regnal_day(self, ruler: Str, date: Date) -> Day {
+  claim if succeeds {
+    @reigns.date_of(@calendar, result) is some(regnal)
+      and @names.get(ruler) == :reign(regnal.reign)
+      and regnal.date == date
+      and @calendar.date_of(result).month == date.month
+      and @calendar.date_of(result).day == date.day
+  }
+
   some(:reign(reign)) =
     @names.get(ruler) else fail problem("{@name} has no ruler called \"{ruler}\"")
 
   regnal = RegnalDate { reign, date }
+  proof reigns.date_converts_back(@reigns, @calendar, regnal)
   if @reigns.day_of(@calendar, regnal) is some(day) { return day }
 
   day = @plain_day(@reigns.plain_date(@calendar, regnal) else panic("a written year is small"))
   fail problem("that date isn't in the reign of {ruler}. It's {@date_text(day)}")
 }
 
+// Whether every part that was written is true of `day`.
+pub spec fn Kingdom.is_date_of(self, written: WrittenDate, day: Day) -> Bool {
+  date = @calendar.date_of(day)
+  is_year_right = match written.ruler {
+    some(ruler) => @reigns.date_of(@calendar, day) is some(regnal)
+      and @names.get(ruler) == :reign(regnal.reign)
+      and regnal.date.year == written.year
+    none => date.year == written.year
+  }
+
+  is_weekday_right = match written.weekday {
+    some(name) => @week is some(own)
+      and not @calendar.is_outside_week(day)
+      and @names.get(name) is some(:weekday(index))
+      and index == own.position(@calendar, day)
+    none => true
+  }
+
+  @names.get(written.month) == :month(date.month)
+    and date.day == (written.day else 1)
+    and is_year_right
+    and is_weekday_right
+}
+
 // Fails unless the date exists, and falls on the weekday that was written, if any.
 pub fn Kingdom.day_of(self, written: WrittenDate) -> Day {
+  claim if succeeds { @is_date_of(written, result) }
+
   place = @anniversary(written.day, written.month)
   date = Date { year: written.year, month: place.month, day: place.day }
   day = if written.ruler is some(ruler) { @regnal_day(ruler, date) } else { @plain_day(date) }

@@ -28,13 +28,22 @@ pub type Calendar { pub readonly months: List<Month>, days: Tiling, week_days: T
     @week_days.length(at)
       == if @months[at % @months.size].is_festival { 0 } else { @days.length(at) }
   }
+  claim every at in 0..@days.count() { @days.length(at) <= @months[at % @months.size].longest() }
+
+pub spec fn Month.longest(self) -> Int { @days + @leaps.sum(leap => Int(leap.days)) }
 
 fn Month.days_in(self, year: Int) -> Int {
+  claim result <= @longest()
+
   @days + @leaps.sum(leap => if leap.years.has(year) { Int(leap.days) } else { 0 })
 }
 
 // How many days it has in a year that gets all of its leap days.
-pub fn Month.most_days(self) -> Int { @days + @leaps.sum(leap => Int(leap.days)) }
+pub fn Month.most_days(self) -> Int {
+  claim result == @longest()
+
+  @days + @leaps.sum(leap => Int(leap.days))
+}
 
 // The number of years after which all the leap rules repeat.
 fn leap_cycle(months: [Month]) -> Int {
@@ -183,6 +192,15 @@ pub proof fn date_converts_back(calendar: Calendar, date: Date) {
       day - calendar.epoch,
     )
   }
+}
+
+pub proof fn day_is_in_its_month(calendar: Calendar, day: Day) {
+  claim calendar.date_of(day).day <= calendar.months[calendar.date_of(day).month].longest()
+
+  tile = calendar.days.tile_at(day - calendar.epoch)
+  tiling.lengths_repeat(calendar.days, tile)
+  prove tile.floor_mod(calendar.days.count()) % calendar.months.size
+    == tile.floor_mod(calendar.months.size)
 }
 
 // The months and their lengths repeat, and each period has the same number of days in the week.

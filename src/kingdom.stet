@@ -95,6 +95,15 @@ pub fn Kingdom.weekday_name(self, day: Day) -> Text? {
 
 fn Kingdom.plain_day(self, date: Date) -> Day {
   claim if succeeds { @calendar.date_of(result) == date }
+  claim every day: Day {
+    if @calendar.date_of(day) == date { succeeds and result == day }
+  }
+
+  prove every day: Day {
+    if @calendar.date_of(day) == date { @calendar.day_of(date) == day }
+  } by {
+    calendar.day_converts_back(@calendar, day)
+  }
 
   proof calendar.date_converts_back(@calendar, date)
   if @calendar.day_of(date) is some(day) { return day }
@@ -123,12 +132,27 @@ fn Kingdom.regnal_day(self, ruler: Str, date: Date) -> Day {
       and @calendar.date_of(result).day == date.day
   }
 
+  claim every day: Day {
+    if @reigns.date_of(@calendar, day) is some(regnal)
+        and @names.get(ruler) == :reign(regnal.reign)
+        and regnal.date == date {
+      succeeds and result == day
+    }
+  }
+
   some(:reign(reign)) =
     @names.get(ruler) else fail problem("{@name} has no ruler called \"{ruler}\"")
 
   regnal = RegnalDate { reign, date }
+  found = @reigns.day_of(@calendar, regnal)
   proof reigns.date_converts_back(@reigns, @calendar, regnal)
-  if @reigns.day_of(@calendar, regnal) is some(day) { return day }
+  prove every day: Day {
+    if @reigns.date_of(@calendar, day) == regnal { found == day }
+  } by {
+    reigns.day_converts_back(@reigns, @calendar, day)
+  }
+
+  if found is some(day) { return day }
 
   day = @plain_day(@reigns.plain_date(@calendar, regnal) else panic("a written year is small"))
   fail problem("that date isn't in the reign of {ruler}. It's {@date_text(day)}")
@@ -158,9 +182,27 @@ pub spec fn Kingdom.is_date_of(self, written: WrittenDate, day: Day) -> Bool {
     and is_weekday_right
 }
 
+// Only a festival that never has a second day can do without the day's number.
+spec fn Kingdom.is_complete(self, written: WrittenDate) -> Bool {
+  written.day is not none
+    or (@names.get(written.month) is some(:month(index))
+      and @calendar.months.get(index) is some(month)
+      and month.is_festival
+      and month.longest() == 1)
+}
+
 // Fails unless the date exists, and falls on the weekday that was written, if any.
 pub fn Kingdom.day_of(self, written: WrittenDate) -> Day {
   claim if succeeds { @is_date_of(written, result) }
+  claim every day: Day {
+    if @is_date_of(written, day) and @is_complete(written) { succeeds and result == day }
+  }
+
+  prove every day: Day {
+    @calendar.date_of(day).day <= @calendar.months[@calendar.date_of(day).month].longest()
+  } by {
+    calendar.day_is_in_its_month(@calendar, day)
+  }
 
   place = @anniversary(written.day, written.month)
   date = Date { year: written.year, month: place.month, day: place.day }
@@ -181,19 +223,52 @@ pub fn Kingdom.regnal_year(self, day: Day) -> (Text, Int)? {
   (try @reigns.all[regnal.reign].ruler, regnal.date.year)
 }
 
-pub fn Kingdom.day_and_month(self, day: Day) -> Text {
+// A day's date in full, with its weekday and its ruler if it has them.
+fn Kingdom.written(self, day: Day) -> WrittenDate {
+  claim if @is_well_named() { @is_date_of(result, day) and @is_complete(result) }
+
+  proof calendar.day_is_in_its_month(@calendar, day)
   date = @calendar.date_of(day)
   month = @calendar.months[date.month]
-  if is_single_day(month) { month.name } else { "{date.day} {month.name}" }
+  regnal = @regnal_year(day)
+  WrittenDate {
+    weekday: @weekday_name(day),
+    day: if is_single_day(month) { none } else { date.day },
+    month: month.name,
+    year: regnal?.1 else date.year,
+    ruler: regnal?.0,
+  }
 }
+
+fn WrittenDate.day_and_month(self) -> Text {
+  if @day is some(number) { "{number} {@month}" } else { @month }
+}
+
+pub fn Kingdom.day_and_month(self, day: Day) -> Text { @written(day).day_and_month() }
 
 // Writes a date in the form that `read_date` reads.
 pub fn Kingdom.date_text(self, day: Day) -> Text {
-  weekday = if @weekday_name(day) is some(name) { "{name}, " } else { "" }
-  year = match @regnal_year(day) {
-    some((ruler, count)) => ", year {count} of {ruler}"
-    none => " {@calendar.date_of(day).year}"
-  }
+  date = @written(day)
+  weekday = if date.weekday is some(name) { "{name}, " } else { "" }
+  year = if date.ruler is some(ruler) { ", year {date.year} of {ruler}" } else { " {date.year}" }
+  "{weekday}{date.day_and_month()}{year}"
+}
 
-  "{weekday}{@day_and_month(day)}{year}"
+// Each name that a date can have stands for the month, the weekday or the ruler that it names.
+pub spec fn Kingdom.is_well_named(self) -> Bool {
+  (every at, month in @calendar.months { @names.get(month.name) == :month(at) })
+    and (if @week is some(own) {
+      every at, name in own.names { @names.get(name) == :weekday(at) }
+    })
+    and every at, reign in @reigns.all {
+      if reign.ruler is some(ruler) { @names.get(ruler) == :reign(at) }
+    }
+}
+
+// The date that's written for any day is accepted, and is taken for that same day. This is only
+// here for its claim, which a lemma couldn't make without showing that `day_of` never panics.
+pub fn written_date_converts_back(realm: Kingdom, day: Day) -> Bool {
+  claim if realm.is_well_named() { succeeds and result }
+
+  realm.day_of(realm.written(day)) == day
 }

@@ -16,6 +16,11 @@ pub type Names { meanings: Map<Text, Meaning> }
 pub fn Names.new() -> Names { Names { meanings: Map() } }
 
 pub fn Names.define(edit self, name: Str, meaning: Meaning) {
+  claim if succeeds { @get(name) == meaning }
+  claim every other: Text {
+    if (old self).get(other) is some(had) { @get(other) == had }
+  }
+
   if @get(name) is not none {
     fail problem("this calendar already has the name \"{name}\"")
   }
@@ -24,6 +29,10 @@ pub fn Names.define(edit self, name: Str, meaning: Meaning) {
 }
 
 pub fn Names.get(self, name: Str) -> Meaning? { @meanings.get(unicode.name_key(name)) }
+
+pub spec fn Names.has_months(self, months: [calendar.Month]) -> Bool {
+  every at, month in months { @get(month.name) == :month(at) }
+}
 
 pub data Kingdom {
   name: Text,
@@ -256,7 +265,7 @@ pub fn Kingdom.date_text(self, day: Day) -> Text {
 
 // Each name that a date can have stands for the month, the weekday or the ruler that it names.
 pub spec fn Kingdom.is_well_named(self) -> Bool {
-  (every at, month in @calendar.months { @names.get(month.name) == :month(at) })
+  @names.has_months(@calendar.months)
     and (if @week is some(own) {
       every at, name in own.names { @names.get(name) == :weekday(at) }
     })

@@ -13,6 +13,8 @@ import ./days
 
 // `world` has the calendars above this one, which its anchor may name.
 pub fn read_kingdom(world: World, take name: Text, block: Block) -> Kingdom {
+  claim if succeeds { result.is_well_named() }
+
   block.allow(["month", "festival", "leap", "week", "anchor", "season", "reign", "interregnum"])
 
   var names = Names()
@@ -29,6 +31,8 @@ pub fn read_kingdom(world: World, take name: Text, block: Block) -> Kingdom {
   }
 
   for line in block.body {
+    invariant realm.is_well_named()
+
     match line.keyword {
       "season" => line.read((edit words) => read_season(edit words, edit realm))
       "reign" => line.read((edit words) => read_reign(edit words, edit realm))
@@ -41,8 +45,12 @@ pub fn read_kingdom(world: World, take name: Text, block: Block) -> Kingdom {
 }
 
 fn read_months(block: Block, edit names: Names) -> List<Month> {
+  claim if succeeds { names.has_months(result) }
+
   var months = List<Month>()
   for line in block.body.filter(line => line.keyword is "month" | "festival") {
+    invariant names.has_months(months)
+
     line.read((edit words) => {
       month = read_month(edit words, is_festival: line.keyword == "festival")
       names.define(month.name, :month(months.size))
@@ -51,6 +59,8 @@ fn read_months(block: Block, edit names: Names) -> List<Month> {
   }
 
   for line in block.lines("leap") {
+    invariant names.has_months(months)
+
     line.read((edit words) => read_leap(edit words, names, edit months))
   }
 
@@ -121,14 +131,24 @@ fn read_listed_years(edit words: Tokens) -> LeapYears {
 
 // "Sunday, Moonday, Marketday"
 fn read_week(edit words: Tokens, edit realm: Kingdom) {
+  claim if succeeds and (old realm).is_well_named() { realm.is_well_named() }
+
   var names: List<Text> = [words.new_name("a weekday")]
   while words.eat(",") { names.push(words.new_name("a weekday")) }
-  for at, name in names { realm.names.define(name, :weekday(at)) }
+  for at, name in names {
+    invariant if (old realm).is_well_named() { realm.is_well_named() }
+    invariant every done in 0..at { realm.names.get(names[done]) == :weekday(done) }
+
+    realm.names.define(name, :weekday(at))
+  }
+
   realm.week = Week { names }
 }
 
 // "Moonday, 1 Frost 412 is day 0", or "1 Ebb 88 is 3 Thaw 412 in Averon".
 fn read_anchor(edit words: Tokens, world: World, edit realm: Kingdom) {
+  claim if succeeds and (old realm).is_well_named() { realm.is_well_named() }
+
   written = read_date(edit words)
   if written.ruler is not none { fail problem("an anchor needs the calendar's own year") }
   words.need("is")
@@ -149,6 +169,8 @@ fn read_anchor(edit words: Tokens, world: World, edit realm: Kingdom) {
 
 // "Winter from 1 Frost"
 fn read_season(edit words: Tokens, edit realm: Kingdom) {
+  claim if succeeds and (old realm).is_well_named() { realm.is_well_named() }
+
   name = words.new_name("a name")
   words.need("from")
   (day, month) = read_day_and_month(edit words)
@@ -163,6 +185,8 @@ fn read_season(edit words: Tokens, edit realm: Kingdom) {
 
 // "Aldric II from 3 Thaw 400"
 fn read_reign(edit words: Tokens, edit realm: Kingdom) {
+  claim if succeeds and (old realm).is_well_named() { realm.is_well_named() }
+
   ruler = words.new_name("a ruler")
   read_accession(edit words, ruler, edit realm)
   realm.names.define(ruler, :reign(realm.reigns.all.size - 1))

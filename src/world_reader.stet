@@ -12,8 +12,14 @@ import ./world { Campaign, Cycle, Event, World }
 import ./beat
 
 pub fn read_world(text: Str) -> World {
+  claim if succeeds {
+    every _, realm in result.kingdoms { realm.is_well_named() }
+  }
+
   var world = World {}
   for block in outline.blocks(text) {
+    invariant every _, realm in world.kingdoms { realm.is_well_named() }
+
     match block.head.keyword {
       "calendar" => add_kingdom(edit world, block)
       "moon" => add_moon(edit world, block)

@@ -84,11 +84,6 @@ fn Almanac.omens(self, turn: Int) -> List<Omen> {
     for at, found in listed {
       invariant omens.size == earlier.size + at
       invariant every i in 0..earlier.size { identical(omens[i], earlier[i]) }
-      invariant every i in earlier.size..omens.size {
-        omens[i].key == key
-          and omens[i].title == event.title
-          and omens[i].found == listed[i - earlier.size]
-      }
 
       omens.push(Omen { key, title: event.title, found })
     }

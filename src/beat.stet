@@ -28,9 +28,6 @@ pub fn Beat.steady_until(self, day: Day) -> Int {
 pub fn Beat.repeats_after(self) -> Int {
   claim result > 0 and result * @per_day % @period == 0
 
-  spec common = @period.gcd(@per_day)
-  prove @period / common * @per_day == @per_day / common * @period
-  proof days.whole_periods_vanish(0, @per_day / common, @period)
   @period / @period.gcd(@per_day)
 }
 

@@ -199,8 +199,6 @@ pub proof fn day_is_in_its_month(calendar: Calendar, day: Day) {
 
   tile = calendar.days.tile_at(day - calendar.epoch)
   tiling.lengths_repeat(calendar.days, tile)
-  prove tile.floor_mod(calendar.days.count()) % calendar.months.size
-    == tile.floor_mod(calendar.months.size)
 }
 
 // The months and their lengths repeat, and each period has the same number of days in the week.

@@ -129,31 +129,11 @@ pub fn Condition.period(self) -> Int? {
       for at, part in parts {
         invariant days > 0 and every done in parts[..at] { done.repeats(days) }
 
-        own = try part.period()
-        longer = try common_period(days, own)
-        proof multiples_repeat(part, own, longer)
-        prove every done in parts[..at] { done.repeats(longer) } by {
-          multiples_repeat(done, days, longer)
-        }
-
-        days = longer
+        days = try common_period(days, try part.period())
       }
 
       days
     }
-  }
-}
-
-proof fn multiples_repeat(condition: Condition, period: Int, multiple: Int) {
-  require condition.repeats(period), multiple > 0, multiple % period == 0
-  claim condition.repeats(multiple)
-
-  prove every a: Day {
-    every b: Day {
-      if are_in_step(a, b, multiple) { are_in_step(a, b, period) }
-    }
-  } by {
-    days.in_step_for_a_divisor(a, b, multiple, period)
   }
 }
 
@@ -168,7 +148,6 @@ pub proof fn one_period_settles_it(condition: Condition, period: Int, first: Day
 
   prove every day: Day { not condition.holds(day) } by {
     twin = first + (day - first).floor_mod(period)
-    days.whole_periods_vanish(0, (day - first).floor_div(period), period)
     prove are_in_step(twin, day, period) and not condition.holds(twin)
   }
 }

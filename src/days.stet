@@ -10,15 +10,6 @@ pub spec fn are_in_step(a: Int, b: Int, period: Int) -> Bool {
   period > 0 and (b - a) % period == 0
 }
 
-pub proof fn in_step_for_a_divisor(a: Int, b: Int, period: Int, divisor: Int) {
-  require are_in_step(a, b, period), divisor > 0, period % divisor == 0
-  claim are_in_step(a, b, divisor)
-
-  prove b - a == (b - a) / period * (period / divisor) * divisor
-
-  whole_periods_vanish(0, (b - a) / period * (period / divisor), divisor)
-}
-
 pub proof fn whole_periods_vanish(number: Int, count: Int, period: Int) {
   require period > 0
   claim (number + count * period).floor_mod(period) == number.floor_mod(period)

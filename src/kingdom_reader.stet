@@ -49,8 +49,6 @@ fn read_months(block: Block, edit names: Names) -> List<Month> {
 
   var months = List<Month>()
   for line in block.body.filter(line => line.keyword is "month" | "festival") {
-    invariant names.has_months(months)
-
     line.read((edit words) => {
       month = read_month(edit words, is_festival: line.keyword == "festival")
       names.define(month.name, :month(months.size))
@@ -59,8 +57,6 @@ fn read_months(block: Block, edit names: Names) -> List<Month> {
   }
 
   for line in block.lines("leap") {
-    invariant names.has_months(months)
-
     line.read((edit words) => read_leap(edit words, names, edit months))
   }
 

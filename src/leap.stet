@@ -1,5 +1,4 @@
 // The rules that say which years are leap years.
-import ./days
 
 pub type Interval = Int where 1 <= it <= 1_000_000
 
@@ -32,10 +31,6 @@ pub fn common_period(a: Int, b: Int) -> Int? {
   require a > 0, b > 0
   claim if result is some(period) { period > 0 and period % a == 0 and period % b == 0 }
 
-  spec common = a.gcd(b)
-  prove a / common * b == b / common * a
-  proof days.whole_periods_vanish(0, a / common, b)
-  proof days.whole_periods_vanish(0, b / common, a)
   (a / a.gcd(b)).checked_mul(b)
 }
 

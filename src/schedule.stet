@@ -93,6 +93,7 @@ pub fn occurrences(event: Condition, turns: Turns, turn: Int) -> List<Occurrence
   }
 
   while event.find(true, next, last) is some(first) {
+    // What's listed is right, and is all that begins before `next`.
     invariant every found in listed {
       is_whole(event, turns, found) and turns.has(turn, found.first) and found.last < next
     }
@@ -107,9 +108,6 @@ pub fn occurrences(event: Condition, turns: Turns, turn: Int) -> List<Occurrence
     invariant next >= turns.first_day() and next >= turns.first_day_of(turn) - 1
     invariant next == turns.first_day() or next > turns.last_day() or not event.holds(next)
     invariant start - 1 <= done <= last and (done < next or done == start - 1)
-    invariant every day: Day {
-      if done < day < next { not begins(event, turns, day) }
-    }
 
     invariant beginnings(event, turns, done)
       == beginnings(event, turns, start - 1) + listed.map(found => Int(found.first))

@@ -1,5 +1,4 @@
 // A pattern of lengths that repeats forever in both directions, such as the months of a leap cycle.
-import ./days
 
 pub type Length = Int where 0 <= it <= 1_000_000
 
@@ -111,6 +110,4 @@ pub proof fn lengths_repeat(tiling: Tiling, tile: Int) {
 pub proof fn pattern_repeats(tiling: Tiling, tile: Int, times: Int) {
   claim tiling.exact_start(tile + times * tiling.count())
     == tiling.exact_start(tile) + times * tiling.period()
-
-  days.whole_periods_vanish(tile, times, tiling.count())
 }

@@ -242,25 +242,33 @@ fn Kingdom.written(self, day: Day) -> WrittenDate {
   regnal = @regnal_year(day)
   WrittenDate {
     weekday: @weekday_name(day),
-    day: if is_single_day(month) { none } else { date.day },
+    day: written_day(month, date),
     month: month.name,
     year: regnal?.1 else date.year,
     ruler: regnal?.0,
   }
 }
 
-fn WrittenDate.day_and_month(self) -> Text {
-  if @day is some(number) { "{number} {@month}" } else { @month }
+fn written_day(month: calendar.Month, date: Date) -> Int? {
+  if is_single_day(month) { none } else { date.day }
 }
 
-pub fn Kingdom.day_and_month(self, day: Day) -> Text { @written(day).day_and_month() }
+fn day_and_month_text(day: Int?, month: Str) -> Text {
+  if day is some(number) { "{number} {month}" } else { month }
+}
+
+pub fn Kingdom.day_and_month(self, day: Day) -> Text {
+  date = @calendar.date_of(day)
+  month = @calendar.months[date.month]
+  day_and_month_text(written_day(month, date), month.name)
+}
 
 // Writes a date in the form that `read_date` reads.
 pub fn Kingdom.date_text(self, day: Day) -> Text {
   date = @written(day)
   weekday = if date.weekday is some(name) { "{name}, " } else { "" }
   year = if date.ruler is some(ruler) { ", year {date.year} of {ruler}" } else { " {date.year}" }
-  "{weekday}{date.day_and_month()}{year}"
+  "{weekday}{day_and_month_text(date.day, date.month)}{year}"
 }
 
 // Each name that a date can have stands for the month, the weekday or the ruler that it names.

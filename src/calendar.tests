@@ -46,6 +46,11 @@ test "an impossible calendar is refused" {
   rare = Leap { days: 1, years: :multiples([999_983, 999_979]) }
   expect Calendar.new([]) fails :no_days
   expect Calendar.new([Month { name: "Feast", days: 1, is_festival: true }]) fails :no_days
+  expect Calendar.new([Month { name: "Leap", days: 0, leaps: [rare] }]) fails :no_days
   expect Calendar.new([long, long]) fails :long_year
   expect Calendar.new([Month { name: "Odd", days: 1, leaps: [rare] }]) fails :long_cycle
+
+  // These repeat together after more years than an Int holds.
+  rarer = Leap { days: 1, years: :multiples([999_983, 999_979, 999_961, 999_959]) }
+  expect Calendar.new([Month { name: "Odd", days: 1, leaps: [rarer] }]) fails :long_cycle
 }

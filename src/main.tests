@@ -37,6 +37,8 @@ test "date places a day in the campaign" with scenarios {
     expect run_command("date war turn 3").stdout.starts_with("Day 60, in turn 3\n")
     expect run_command("date war day -1").stdout.starts_with("Day -1, before the campaign\n")
     expect run_command("date war day 1440").stdout.starts_with("Day 1440, after the campaign\n")
+    write_file("bare", "calendar K\n  month A 3 days\n")
+    expect run_command("date bare day 4") == printed("Day 4\n  K  2 A 2")
   })
 }
 
@@ -49,6 +51,7 @@ test "mistakes are reported, with exit code 2" with scenarios {
     expect run_command("date war 1 Frost 412")
       == refused("expected \"in\" and a calendar's name, but found nothing more")
     expect run_command("date war day 1 2") == refused("expected nothing more, but found \"2\"")
+    expect run_command(each("date war", "almanac war --from 0", "foretell war")).exit_code == 2
   })
 }
 
@@ -71,6 +74,14 @@ test "find lists the turns of an event, or of any condition" with scenarios {
 
         """,
     }
+  })
+}
+
+test "find takes an event's title before a condition" with scenarios {
+  with_tool(() => {
+    write_file("both", "{salt_war}\nevent Great Fair\n  when on day 0\n")
+    expect run_command("find both Great Fair")
+      == printed("Turn 1: Forgeday, 1 Frost, year 13 of Aldric II")
   })
 }
 

@@ -97,6 +97,11 @@ test "a mistake in a moon or a cycle is reported" {
   (line, message) = each(
     ("moon M every 3.9 days, full on day 0", "a moon's period has to be from 4 to 1,000,000 days"),
     (
+      "moon M every 1000000.5 days, full on day 0",
+      "a moon's period has to be from 4 to 1,000,000 days",
+    ),
+    ("moon M every", "expected a number of days, but found nothing more"),
+    (
       "moon M every 9.1234567 days, full on day 0",
       "expected a number of days with at most 6 decimal places, but found \"9.1234567\"",
     ),
@@ -111,6 +116,18 @@ test "a mistake in a moon or a cycle is reported" {
   expect read_world("cycle Fair every 9 days from day 0\n{line}") fails LineProblem {
     line: 2,
     message,
+  }
+}
+
+test "no two calendars, moons or cycles share a name" {
+  blocks = [
+    "calendar Pale\n month A 1 day",
+    "moon Pale every 9 days, new on day 0\n",
+    "cycle Pale every 9 days from day 0\n",
+  ]
+  expect read_world("{each(blocks)}\n{each(blocks).replace("Pale", "PALE")}") fails LineProblem {
+    line: 3,
+    message: "the name \"PALE\" is taken",
   }
 }
 

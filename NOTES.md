@@ -15,6 +15,7 @@
 4. An event is never announced for a day on which its conditions don't hold.
 5. I'm warned about every event that never occurs during my campaign, and about no other.
 6. A date that doesn't exist is refused, and never taken for a nearby one.
+7. I'm never told that an event can never occur if there's any day on which it does.
 
 ## Other rules
 - Every calendar has a year 0 and negative years, and its leap rules apply to them too.

@@ -112,20 +112,45 @@ repeat within 5,000,000 months and festivals.
 
 ## What's proved, and what's tested
 
-Proved, for every calendar, condition and campaign:
+These are proved for every calendar, condition and campaign. Most are about runs that don't crash.
+
+**Dates**
 - Every day converts to a calendar's year, month and day and back unchanged, and so does every day
-  of a reign in that reign's years. A date is never taken for a day that has another date, and in a
-  calendar's own years, later days have later dates.
+  of a reign in that reign's years. In a calendar's own years, later days have later dates.
+- In any calendar that's read from a file, the weekday, day, month, year and ruler that are written
+  for a day are accepted, as that same day. A date is only taken for a day of which all its parts
+  are true. Joining those parts into text, and splitting text into them, is only tested.
 - A day outside the week has no weekday and never advances it. Each other day has the next weekday.
+
+**Events**
 - The search, which leaps from cycle to cycle, finds the first matching day and skips none.
 - Each matching day of the campaign is in an occurrence of exactly one turn, and an occurrence has
   only matching days.
-- An event is diagnosed as never occurring exactly when no day of the campaign matches it.
+- `find` goes through each occurrence once, in order, with its own turn. `check` counts them all,
+  and finds the turns of the first and the last. `almanac` goes through each turn in its range once,
+  and that turn's page has a line for each occurrence that belongs to it. `date` picks just the
+  events that hold on its day. These proofs stop there: what each line says, that it's printed, and
+  that a page has nothing extra, are only tested.
 
-Only tested, mostly against models that walk through the days one by one:
+**Warnings**
+- Unless they stop at an error, `check` and `almanac` give a warning that names each event that no
+  day of the campaign matches, and no other event. `check` exits with 0 exactly when there's none.
+  That `find` warns is only tested.
+- If it's found that an event "can never occur", no day from -1,000,000,000 to 1,000,000,000 matches
+  it. A day on which it "next occurs" is the first that matches, and if it doesn't occur within so
+  many days, none of them matches. The conditions that are blamed are the event's own, and never
+  hold together in the campaign. Putting that into words is only tested, and so are the number of
+  days after which the cycles repeat, and leaving out the conditions that aren't to blame.
+
+**Only tested**
 - That months have the lengths that their leap rules give, and that anchors, seasons, the years of a
   reign, moons' phases and the starts of turns fall where the file says.
-- Reading the file and its conditions, writing dates and reading them back, and printing the
-  results and warnings.
-- A warning's explanation, including that an event can never occur.
-- That no input causes a crash. Arithmetic that isn't proved to fit is checked as the program runs.
+- Reading the file, its conditions and the command's options, and all the wording and layout.
+- That no input causes a crash.
+
+Most of that is tested against a model, which draws campaigns with several calendars anchored to
+each other and walks through their days one by one (src/model.tests). The output of all four
+commands is compared with it, around day 0 and at both ends of the range of days. Its calendars and
+campaigns are small, so test/largest.sh runs the largest through the built program.
+
+**Checked as it runs:** arithmetic that isn't proved to fit, and that a turn has at least one day.

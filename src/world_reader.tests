@@ -192,3 +192,39 @@ test "a file with one word replaced is read or refused, and never panics" (
     return
   }
 }
+
+// The Revised Julian rule takes two lines, and no year gets the day from both.
+const revised_julian = """
+  calendar Rev
+    month Feb 28 days
+    festival Leapday 0 days
+    month Rest 337 days
+    leap 1 day in Leapday every 4 years, except every 100
+    leap 1 day in Leapday in years 200, 600 of 900
+  """
+
+test "a festival that gets its one day from either of two rules has no number" {
+  world = read_world(revised_julian)
+  var words = Tokens.new("Leapday 4 in Rev")
+  expect world.read_day(edit words) == 1123
+  expect world.kingdom("Rev").date_text(1123) == "Leapday 4"
+}
+
+test "a day that needs two leap rules is refused if they never share a year" {
+  line = each("  season Spring from 2 Leapday", "event E\n  when not 2 Leapday in Rev")
+  expect read_world("{revised_julian}\n{line}") fails LineProblem {
+    message: "Leapday never has a day 2",
+    ..,
+  }
+}
+
+test "a month may get all its days from leap rules that take turns" {
+  days = each(30, 1_000_000)
+  world = read_world("""
+    calendar K
+      month A 0 days
+      leap {days} days in A in year 1 of 2
+      leap {days - 1} days in A in year 2 of 2
+    """)
+  expect world.kingdom("K").date_text(2 * days - 1) == "1 A 3"
+}

@@ -97,6 +97,11 @@ pub fn Calendar.month_days(self, year: Int, month: Int) -> Int {
   @days.start(tile + 1) - @days.start(tile)
 }
 
+// Whether the month has so many days in some year. One leap cycle has all of its lengths.
+pub spec fn Calendar.ever_has(self, month: Int, day: Int) -> Bool {
+  any at in 0..@days.count() { at % @months.size == month and day <= @days.length(at) }
+}
+
 pub fn Calendar.date_of(self, day: Day) -> Date {
   claim 0 <= result.month < @months.size and result.day >= 1
   claim -(1 << 61) < result.year < 1 << 61

@@ -76,6 +76,8 @@ fn is_single_day(month: calendar.Month) -> Bool { month.is_festival and month.mo
 
 // Looks up a day and a month that some year may have.
 pub fn Kingdom.anniversary(self, day: Int?, name: Str) -> seasons.Anniversary {
+  claim if succeeds { @calendar.ever_has(result.month, result.day) }
+
   some(:month(index)) =
     @names.get(name) else fail problem("{@name} has no month or festival called \"{name}\"")
 

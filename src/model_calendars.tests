@@ -34,8 +34,15 @@ pub fn Known.text(self) -> Text {
   }
 }
 
-// `block` is its part of the file, and `days` has an item for each day of the window.
-pub data Realm { name: Text, block: Text, week: List<Text>, days: List<Known> }
+// `block` is its part of the file, and `days` has an item for each day of the window. `longest` has
+// the most days that each month has in any year.
+pub data Realm {
+  name: Text,
+  block: Text,
+  week: List<Text>,
+  days: List<Known>,
+  longest: Map<Text, Int>,
+}
 
 pub fn between(edit rng: Rng, low: Int, high: Int) -> Int { low + rng.below(high - low + 1) }
 
@@ -104,12 +111,21 @@ fn draw_months(edit rng: Rng) -> List<Month> {
 
   // Every calendar needs a month that has a day in every year.
   at = rng.below(months.size)
-  months[at].days += 1
+  if months[at].least_days() == 0 { months[at].days += 1 }
   months[at].is_festival = false
   months
 }
 
-fn Month.most_days(self) -> Int { @days + @leaps.sum(leap => leap.days) }
+fn Month.length(self, year: Int) -> Int {
+  @days + @leaps.sum(leap => if leap.rule.has(year) { leap.days } else { 0 })
+}
+
+// Its lengths in 60 years, after which any drawn rules repeat, from the shortest to the longest.
+fn Month.lengths(self) -> List<Int> { List.filled_by(60, year => @length(year)).sorted() }
+
+fn Month.least_days(self) -> Int { @lengths()[0] }
+
+fn Month.most_days(self) -> Int { @lengths()[59] }
 
 fn Month.lines(self) -> Text {
   leaps = @leaps.map(leap => "  leap {leap.days} days in {@name} {leap.rule.text()}\n")
@@ -129,18 +145,20 @@ fn draw_seasons(edit rng: Rng, months: [Month]) -> List<Season> {
 fn walk(months: [Month], seasons: [Season], first: Int, last: Int) -> List<Known> {
   var days = List<Known>(), season: Text? = none
 
+  longest = months.map(month => month.most_days())
+
   // The year before is walked just to learn the season.
   for year in first - 1..=last {
-    for month in months {
-      length = month.days + month.leaps.sum(leap => if leap.rule.has(year) { leap.days } else { 0 })
+    for at, month in months {
+      length = month.length(year)
       is_festival = month.is_festival
-      for day in 1..=month.most_days() {
+      for day in 1..=longest[at] {
         for each in seasons {
           if each.month == month.name and each.day == day { season = each.name }
         }
 
         if year < first or day > length { continue }
-        is_bare = is_festival and month.most_days() == 1
+        is_bare = is_festival and longest[at] == 1
         in_year = if is_bare { month.name } else { "{day} {month.name}" }
         days.push(Known { year, month: month.name, day, in_year, is_festival, season })
       }
@@ -195,7 +213,7 @@ fn draw_realm(edit rng: Rng, era: Era, above: [Realm], name: Text) -> Realm {
     block.add("  season {season.name} from {season.day} {season.month}\n")
   }
 
-  years = window_size / months.sum(month => month.days) + 2
+  years = window_size / months.sum(month => month.least_days()) + 2
   var days = walk(months, seasons, -years, years)
   new_year = days.find_where(day => day.year == 1) else panic("the walk has year 1")
 
@@ -216,7 +234,8 @@ fn draw_realm(edit rng: Rng, era: Era, above: [Realm], name: Text) -> Realm {
 
   if not week.is_empty() { name_weekdays(edit days, week, known, weekday) }
 
-  var realm = Realm { name, block, week, days: copy days[anchor - place..][..window_size] }
+  longest = Map.of(months, month => (month.name, month.most_days()))
+  var realm = Realm { name, block, week, days: copy days[anchor - place..][..window_size], longest }
   draw_reigns(edit rng, edit realm)
   realm
 }

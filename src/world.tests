@@ -35,6 +35,23 @@ test "any day comes back unchanged through each calendar in turn" (seed: u64, er
   }
 }
 
+test "a date with no year is accepted exactly if some year has it" (seed: u64, era: Era) {
+  var rng = random.new(seed)
+  realms = draw_realms(edit rng, era)
+  world = world_of(realms)
+  for realm in realms {
+    for month, longest in realm.longest {
+      for day in 1..=longest {
+        expect world.kingdom(realm.name).anniversary(day, month).day == day
+      }
+
+      expect world.kingdom(realm.name).anniversary(longest + 1, month) fails Problem {
+        message: "{month} never has a day {longest + 1}",
+      }
+    }
+  }
+}
+
 // Every way of writing each day of the window: with or without its weekday, and its reign.
 fn spellings(realm: Realm, era: Era) -> Map<Text, Int> {
   var days = Map<Text, Int>()

@@ -20,29 +20,29 @@ pub table Flaw | message: Str {
 }
 
 // `days` has a tile for each month of each year, and `epoch` is the first day of year 1.
-// `week_days` has the same tiles, but those of festivals are empty.
-pub type Calendar { pub readonly months: List<Month>, days: Tiling, week_days: Tiling, epoch: Day }
+// `week_days` has the same tiles, but those of festivals are empty. `fullest` has each month's
+// longest tile.
+pub type Calendar {
+  pub readonly months: List<Month>,
+  days: Tiling,
+  week_days: Tiling,
+  fullest: List<Int>,
+  epoch: Day,
+}
   claim @months.size > 0 and @days.count() % @months.size == 0
   claim @week_days.count() == @days.count()
   claim every at in 0..@days.count() {
     @week_days.length(at)
       == if @months[at % @months.size].is_festival { 0 } else { @days.length(at) }
   }
-  claim every at in 0..@days.count() { @days.length(at) <= @months[at % @months.size].longest() }
-
-pub spec fn Month.longest(self) -> Int { @days + @leaps.sum(leap => Int(leap.days)) }
+  claim @fullest.size == @months.size
+  claim every month, at in @fullest { 0 <= at < @days.count() and at % @months.size == month }
+  claim every at in 0..@days.count() {
+    @days.length(at) <= @days.length(@fullest[at % @months.size])
+  }
 
 fn Month.days_in(self, year: Int) -> Int {
-  claim result <= @longest()
-
   @days + @leaps.sum(leap => if leap.years.has(year) { Int(leap.days) } else { 0 })
-}
-
-// How many days it has in a year that gets all of its leap days.
-pub fn Month.most_days(self) -> Int {
-  claim result == @longest()
-
-  @days + @leaps.sum(leap => Int(leap.days))
 }
 
 // The number of years after which all the leap rules repeat.
@@ -58,15 +58,57 @@ fn leap_cycle(months: [Month]) -> Int {
   years
 }
 
+// The length of each month in each year of the leap cycle. Leap rules may or may not fall in the
+// same year, so the limits are checked on these, and not on the rules.
+fn month_lengths(months: [Month]) -> List<Length> {
+  claim if succeeds {
+    0 < months.size <= result.size and result.size % months.size == 0
+  }
+
+  if months.is_empty() { fail Flaw.no_days }
+
+  lengths = List.filled_by(leap_cycle(months) * months.size, tile => {
+    days = months[tile % months.size].days_in(tile / months.size + 1)
+    Length.of(days) else fail Flaw.long_year
+  })
+
+  var is_steady = months.map(month => not month.is_festival)
+  for year in lengths.chunks(months.size) {
+    if year.sum(length => Int(length)) > max_year_days { fail Flaw.long_year }
+    for month, length in year {
+      if length == 0 { is_steady[month] = false }
+    }
+  }
+
+  if not is_steady.has(true) { fail Flaw.no_days }
+  lengths
+}
+
+// For each of `count` months, where `lengths` has it at its longest.
+fn fullest_tiles(lengths: [Length], count: Int) -> List<Int> {
+  require 0 < count <= lengths.size
+  claim result.size == count
+  claim every month, at in result { 0 <= at < lengths.size and at % count == month }
+  claim every at in 0..lengths.size { lengths[at] <= lengths[result[at % count]] }
+
+  var fullest = List.filled_by(count, month => month)
+  for tile, length in lengths {
+    invariant fullest.size == count
+    invariant every month, at in fullest { 0 <= at < lengths.size and at % count == month }
+    invariant every at in 0..tile { lengths[at] <= lengths[fullest[at % count]] }
+
+    if length > lengths[fullest[tile % count]] { fullest[tile % count] = tile }
+  }
+
+  fullest
+}
+
 // Makes a calendar whose year 1 begins on day 0.
 pub fn Calendar.new(take months: List<Month>) -> Calendar {
-  if not months.any(month => month.days > 0 and not month.is_festival) { fail Flaw.no_days }
-  if months.sum(month => month.most_days()) > max_year_days { fail Flaw.long_year }
+  claim if succeeds { identical(result.months, old months) }
 
-  lengths = List.filled_by(
-    leap_cycle(months) * months.size,
-    tile => Length(months[tile % months.size].days_in(tile / months.size + 1)),
-  )
+  lengths = month_lengths(months)
+  fullest = fullest_tiles(lengths, months.size)
   week_lengths = List.filled_by(lengths.size, tile => if months[tile % months.size].is_festival {
     Length(0)
   } else {
@@ -75,7 +117,7 @@ pub fn Calendar.new(take months: List<Month>) -> Calendar {
 
   days = Tiling.of(lengths) else panic("a month has days")
   week_days = Tiling.of(week_lengths) else panic("a month in the week has days")
-  Calendar { months, days, week_days, epoch: 0 }
+  Calendar { months, days, week_days, fullest, epoch: 0 }
 }
 
 // Moves the calendar so that `day` has the date that `was` has now. Returns none if year 1 would
@@ -100,6 +142,16 @@ pub fn Calendar.month_days(self, year: Int, month: Int) -> Int {
 // Whether the month has so many days in some year. One leap cycle has all of its lengths.
 pub spec fn Calendar.ever_has(self, month: Int, day: Int) -> Bool {
   any at in 0..@days.count() { at % @months.size == month and day <= @days.length(at) }
+}
+
+// The most days that the month has in any year.
+pub fn Calendar.most_days(self, month: Int) -> Int {
+  require 0 <= month < @months.size
+  claim every day: Int { (day <= result) == @ever_has(month, day) }
+
+  tile = @fullest[month]
+  proof tiling.lengths_repeat(@days, tile)
+  @days.start(tile + 1) - @days.start(tile)
 }
 
 pub fn Calendar.date_of(self, day: Day) -> Date {
@@ -200,7 +252,7 @@ pub proof fn date_converts_back(calendar: Calendar, date: Date) {
 }
 
 pub proof fn day_is_in_its_month(calendar: Calendar, day: Day) {
-  claim calendar.date_of(day).day <= calendar.months[calendar.date_of(day).month].longest()
+  claim calendar.date_of(day).day <= calendar.most_days(calendar.date_of(day).month)
 
   tile = calendar.days.tile_at(day - calendar.epoch)
   tiling.lengths_repeat(calendar.days, tile)

@@ -43,10 +43,13 @@ test "the ends of the range convert back, with the shortest and the longest year
 
 test "an impossible calendar is refused" {
   long = Month { name: "Long", days: max_year_days }
+  even = Leap { days: 1, years: :multiples([2]) }
   rare = Leap { days: 1, years: :multiples([999_983, 999_979]) }
   expect Calendar.new([]) fails :no_days
   expect Calendar.new([Month { name: "Feast", days: 1, is_festival: true }]) fails :no_days
-  expect Calendar.new([Month { name: "Leap", days: 0, leaps: [rare] }]) fails :no_days
+  expect Calendar.new([Month { name: "Leap", days: 0, leaps: [even] }]) fails :no_days
+  expect Calendar.new([Month { name: "Leap", days: 0, leaps: [rare] }]) fails :long_cycle
+  expect Calendar.new([Month { ..long, leaps: [even] }]) fails :long_year
   expect Calendar.new([long, long]) fails :long_year
   expect Calendar.new([Month { name: "Odd", days: 1, leaps: [rare] }]) fails :long_cycle
 

@@ -72,7 +72,9 @@ pub fn read_day_and_month(edit tokens: Tokens) -> (Int?, Text) {
 }
 
 // A festival that never has a second day is written with no number.
-fn is_single_day(month: calendar.Month) -> Bool { month.is_festival and month.most_days() == 1 }
+fn Kingdom.is_single_day(self, month: Int) -> Bool {
+  @calendar.months[month].is_festival and @calendar.most_days(month) == 1
+}
 
 // Looks up a day and a month that some year may have.
 pub fn Kingdom.anniversary(self, day: Int?, name: Str) -> seasons.Anniversary {
@@ -82,12 +84,12 @@ pub fn Kingdom.anniversary(self, day: Int?, name: Str) -> seasons.Anniversary {
     @names.get(name) else fail problem("{@name} has no month or festival called \"{name}\"")
 
   month = @calendar.months[index]
-  if day is none and not is_single_day(month) {
+  if day is none and not @is_single_day(index) {
     fail problem("say which day of {month.name}, as in \"1 {month.name}\"")
   }
 
   number = day else 1
-  if number > month.most_days() { fail problem("{month.name} never has a day {number}") }
+  if number > @calendar.most_days(index) { fail problem("{month.name} never has a day {number}") }
   seasons.Anniversary { month: index, day: number }
 }
 
@@ -199,7 +201,7 @@ spec fn Kingdom.is_complete(self, written: WrittenDate) -> Bool {
     or (@names.get(written.month) is some(:month(index))
       and @calendar.months.get(index) is some(month)
       and month.is_festival
-      and month.longest() == 1)
+      and not @calendar.ever_has(index, 2))
 }
 
 // Fails unless the date exists, and falls on the weekday that was written, if any.
@@ -210,7 +212,7 @@ pub fn Kingdom.day_of(self, written: WrittenDate) -> Day {
   }
 
   prove every day: Day {
-    @calendar.date_of(day).day <= @calendar.months[@calendar.date_of(day).month].longest()
+    @calendar.date_of(day).day <= @calendar.most_days(@calendar.date_of(day).month)
   } by {
     calendar.day_is_in_its_month(@calendar, day)
   }
@@ -240,19 +242,18 @@ fn Kingdom.written(self, day: Day) -> WrittenDate {
 
   proof calendar.day_is_in_its_month(@calendar, day)
   date = @calendar.date_of(day)
-  month = @calendar.months[date.month]
   regnal = @regnal_year(day)
   WrittenDate {
     weekday: @weekday_name(day),
-    day: written_day(month, date),
-    month: month.name,
+    day: @written_day(date),
+    month: @calendar.months[date.month].name,
     year: regnal?.1 else date.year,
     ruler: regnal?.0,
   }
 }
 
-fn written_day(month: calendar.Month, date: Date) -> Int? {
-  if is_single_day(month) { none } else { date.day }
+fn Kingdom.written_day(self, date: Date) -> Int? {
+  if @is_single_day(date.month) { none } else { date.day }
 }
 
 fn day_and_month_text(day: Int?, month: Str) -> Text {
@@ -261,8 +262,7 @@ fn day_and_month_text(day: Int?, month: Str) -> Text {
 
 pub fn Kingdom.day_and_month(self, day: Day) -> Text {
   date = @calendar.date_of(day)
-  month = @calendar.months[date.month]
-  day_and_month_text(written_day(month, date), month.name)
+  day_and_month_text(@written_day(date), @calendar.months[date.month].name)
 }
 
 // Writes a date in the form that `read_date` reads.

@@ -228,3 +228,14 @@ test "a month may get all its days from leap rules that take turns" {
     """)
   expect world.kingdom("K").date_text(2 * days - 1) == "1 A 3"
 }
+
+test "an anchor's year may be more than 1,000,000,000 days from year 1" {
+  world = read_world("calendar K\n month A 365 days\n anchor 1 A 4000000 is day 900000000")
+  expect world.kingdom("K").date_text(900_000_000) == "1 A 4000000"
+  expect read_world(
+    "calendar K\n month A 365 days\n anchor 1 A 4000000 is day 0"
+  ) fails LineProblem {
+    line: 3,
+    message: "year 1 would begin more than 1,000,000,000 days from day 0",
+  }
+}

@@ -35,6 +35,25 @@ test "any day comes back unchanged through each calendar in turn" (seed: u64, er
   }
 }
 
+test "any day's date can be a calendar's anchor, and gives the same calendar" (
+  seed: u64,
+  era: Era,
+  day: Day,
+) {
+  var rng = random.new(seed)
+  realm = draw_realms(edit rng, era)[0]
+
+  // An anchor has the calendar's own year, and without its reigns the calendar writes that.
+  lines =
+    realm.block.lines().filter(line => line.words().first() is not some("reign" | "interregnum"))
+  drawn = read_world(lines.join("\n"))
+  adrift = lines.filter(line => line.words().first() != "anchor").join("\n")
+  anchor = "anchor {drawn.first_kingdom().date_text(day)} is day {day}"
+  anchored = read_world("{adrift}\n  {anchor}")
+  expect anchored.first_kingdom().calendar == drawn.first_kingdom().calendar
+  expect anchored.first_kingdom().date_text(day) == drawn.first_kingdom().date_text(day)
+}
+
 test "a date with no year is accepted exactly if some year has it" (seed: u64, era: Era) {
   var rng = random.new(seed)
   realms = draw_realms(edit rng, era)

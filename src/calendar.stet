@@ -120,10 +120,17 @@ pub fn Calendar.new(take months: List<Month>) -> Calendar {
   Calendar { months, days, week_days, fullest, epoch: 0 }
 }
 
-// Moves the calendar so that `day` has the date that `was` has now. Returns none if year 1 would
+// Moves the calendar so that `date`, if it exists, falls on `day`. Returns none if year 1 would
 // then begin outside the range of days.
-pub fn Calendar.moved(self, was: Day, day: Day) -> Calendar? {
-  Calendar { ..self, epoch: try Day.of(@epoch + day - was) }
+pub fn Calendar.anchored(self, date: Date, day: Day) -> Calendar? {
+  claim if result is some(moved) {
+    identical(moved.months, @months) and every other: Day {
+      if moved.date_of(other) == date { other == day }
+    }
+  }
+
+  since_epoch = @days.start(@tile(date.year, date.month)) + date.day - 1
+  Calendar { ..self, epoch: try Day.of(day - since_epoch) }
 }
 
 fn Calendar.tile(self, year: Int, month: Int) -> Int { (year - 1) * @months.size + month }

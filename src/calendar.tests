@@ -12,7 +12,8 @@ test "dates match a walk through the years, a day at a time" (drawn: Sketches) {
 }
 
 test "the Gregorian rules give the standard library's dates" {
-  calendar = samples.gregorian().moved(719_162, 0) else panic("1970 is in range")
+  new_year = Date { year: 1970, month: 0, day: 1 }
+  calendar = samples.gregorian().anchored(new_year, 0) else panic("1970 is in range")
   for day in -150_000..150_000 by 7 {
     expected = time.date(Moment.from_seconds(day * 86_400))
     expect calendar.date_of(day)
@@ -36,7 +37,9 @@ test "a date that doesn't exist has no day" {
 
 test "the ends of the range convert back, with the shortest and the longest years" {
   months: List<Month> = [Month { name: "Only", days: each(1, max_year_days) }]
-  calendar = Calendar.new(months).moved(0, each(-last_day, last_day)) else panic("it's in range")
+  first = Date { year: 1, month: 0, day: 1 }
+  calendar =
+    Calendar.new(months).anchored(first, each(-last_day, last_day)) else panic("it's in range")
   day = each(-last_day, last_day)
   expect calendar.day_of(calendar.date_of(day)) == day
 }

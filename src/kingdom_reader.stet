@@ -1,7 +1,8 @@
 // Reads a `calendar` block. Its months and its reigns go in order, but the kinds of line may be
 // mixed freely.
-import ./calendar { Calendar, Leap, Month, max_year_days }
-import ./kingdom { Kingdom, Names, read_date, read_day_and_month }
+import ./calendar { Calendar, Date, Leap, Month, max_year_days }
+import ./days { Day }
+import ./kingdom { Kingdom, Names, WrittenDate, read_date, read_day_and_month }
 import ./leap { Interval, LeapYears }
 import ./outline { Block }
 import ./reigns { Reign }
@@ -9,7 +10,6 @@ import ./seasons { Season }
 import ./tokens { Tokens, problem }
 import ./week { Week }
 import ./world { World }
-import ./days
 
 // `world` has the calendars above this one, which its anchor may name.
 pub fn read_kingdom(world: World, take name: Text, block: Block) -> Kingdom {
@@ -148,13 +148,24 @@ fn read_anchor(edit words: Tokens, world: World, edit realm: Kingdom) {
   written = read_date(edit words)
   if written.ruler is not none { fail problem("an anchor needs the calendar's own year") }
   words.need("is")
-  day = world.read_day(edit words)
+  anchor(edit realm, written, world.read_day(edit words))
+}
 
-  was = realm.day_of(kingdom.WrittenDate { ..written, weekday: none })
-  moved = realm.calendar.moved(was, day)
+// Moves the calendar and its week, so that what's written is the date of `day`.
+fn anchor(edit realm: Kingdom, written: WrittenDate, day: Day) {
+  require written.ruler is none
+  claim if succeeds { realm.is_date_of(written, day) }
+  claim if succeeds and (old realm).is_well_named() { realm.is_well_named() }
+
+  place = realm.anniversary(written.day, written.month)
+  date = Date { year: written.year, month: place.month, day: place.day }
+  moved = realm.calendar.anchored(date, day)
     else fail problem("year 1 would begin more than {days.last_day.with_commas()} days from day 0")
 
+  // The date's year may lack it. That's checked after the move, which brings the year into range.
   realm.calendar = Frozen.of(moved)
+  _ = realm.day_of(WrittenDate { ..written, weekday: none })
+
   if written.weekday is some(name) {
     weekday = realm.weekday_named(name)
     own = realm.week else panic("a kingdom with a weekday has a week")

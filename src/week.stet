@@ -25,6 +25,9 @@ pub fn Week.aligned(self, calendar: Calendar, day: Day, weekday: Int) -> Week? {
   require 0 <= weekday < @names.size
   claim (result is none) == calendar.is_outside_week(day)
   claim if result is some(week) { week.weekday(calendar, day) == weekday }
+  claim if result is some(week) {
+    week.position(calendar, day) == weekday and week.names == @names
+  }
 
   if calendar.is_outside_week(day) { return none }
 

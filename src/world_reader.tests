@@ -229,6 +229,13 @@ test "a month may get all its days from leap rules that take turns" {
   expect world.kingdom("K").date_text(2 * days - 1) == "1 A 3"
 }
 
+test "an anchor on a date that its year lacks is refused" {
+  expect read_world("{revised_julian}\n  anchor Leapday 100 is day 0") fails LineProblem {
+    line: 7,
+    message: "Rev has no Leapday in the year 100",
+  }
+}
+
 test "an anchor's year may be more than 1,000,000,000 days from year 1" {
   world = read_world("calendar K\n month A 365 days\n anchor 1 A 4000000 is day 900000000")
   expect world.kingdom("K").date_text(900_000_000) == "1 A 4000000"

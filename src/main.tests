@@ -85,6 +85,18 @@ test "find takes an event's title before a condition" with scenarios {
   })
 }
 
+test "a title or a calendar's name can be copied from the file, with its spacing" with scenarios {
+  with_tool(() => {
+    events = "event Great  Fair\n  when on day 0\nevent Lune\u{a0}: rouge\n  when on day 0\n"
+    write_file("spaced", "{salt_war}\n{events}")
+    title = each("Great  Fair", "Lune\u{a0}: rouge")
+    expect run_command("find spaced '{title}'")
+      == printed("Turn 1: Forgeday, 1 Frost, year 13 of Aldric II")
+    expect run_command("find spaced '{title}' --in 'Salt  Isles'")
+      == printed("Turn 1: Oar, 25 Wrack, year 3 of Ysolde")
+  })
+}
+
 test "find refuses what it doesn't know" with scenarios {
   with_tool(() => {
     expect run_command("find war Comet --in Oz") == refused("there's no calendar called \"Oz\"")

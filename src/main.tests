@@ -2,7 +2,7 @@
 import random { Rng }
 import server/scenarios { CommandResult, run_command, write_file }
 import ./model { Model, draw_model }
-import ./model_calendars { Era, Realm, between, day_words, window_size }
+import ./model_calendars { Era, Realm, between, day_words, one_of, window_size }
 
 const salt_war: Str = embed "../examples/salt-war.txt"
 
@@ -236,6 +236,35 @@ test "find prints what the model does, for a drawn campaign" (seed: u64, era: Er
         expect found.exit_code == 1 and found.stdout == ""
         drawn.expect_warning(home, name, event.clauses, found.stderr.lines())
       }
+    }
+  })
+}
+
+// The same words, with any white space between them and their ASCII letters in any case.
+fn retyped(edit rng: Rng, text: Str) -> Text {
+  var typed = ""
+  for word in text.words() {
+    if not typed.is_empty() {
+      typed.add(one_of(edit rng, [" ", "  ", "\t", "\u{a0}", " \u{2009}"]))
+    }
+
+    typed.add(one_of(edit rng, [Text(word), word.lower_ascii(), word.upper_ascii()]))
+  }
+
+  typed
+}
+
+test "a title or a calendar is the same however it's spaced or capitalized" (seed: u64, era: Era)
+    with scenarios {
+  var rng = random.new(seed)
+  drawn = draw_model(edit rng, era)
+  with_tool(() => {
+    write_file("drawn", drawn.file)
+    for event in drawn.events.filter(event => drawn.occurs(event.clauses)) {
+      home = one_of(edit rng, drawn.realms)
+      title = retyped(edit rng, event.title)
+      expect run_command("find drawn '{title}' --in '{retyped(edit rng, home.name)}'")
+        == CommandResult { stdout: drawn.find_output(home, event.clauses) }
     }
   })
 }

@@ -36,6 +36,7 @@
   off at both ends of the campaign.
 - A warning looks 10,000,000 days past the campaign for the event's next day. It says "can never
   occur" only if the conflicting cycles repeat together within the days that were searched.
-- Names are matched whatever their case. Within a calendar no two things share a name, and nor do
-  any two calendars, moons or cycles. `find` tries an event's title before a condition.
+- Names and titles are matched whatever their case and spacing. Within a calendar no two things share
+  a name, and nor do any two calendars, moons or cycles. `find` tries an event's title before a
+  condition.
 - A condition may have 100 levels of parentheses.

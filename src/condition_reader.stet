@@ -1,17 +1,16 @@
 // Reads conditions such as "Selune is full and (Winter in Averon or not Great Fair)".
-import unicode
 import ./calendar { max_year_days }
 import ./condition { Clause, Condition, all_of }
 import ./facts { Weekday }
 import ./kingdom { Kingdom, read_day_and_month }
 import ./moon { Phase }
 import ./seasons { Anniversary }
-import ./tokens { Tokens, problem }
+import ./tokens { Tokens, name_key, problem }
 import ./world { World }
 
 // Returns the clauses of the event that has this title, or else reads the text as a condition.
 pub fn event_or_condition(world: World, text: Str) -> List<Clause> {
-  if world.events.get(unicode.name_key(text)) is some(event) { return event.clauses }
+  if world.events.get(name_key(text)) is some(event) { return event.clauses }
 
   var words = Tokens.new(text)
   {
@@ -95,7 +94,7 @@ fn read_simple(edit words: Tokens, world: World) -> Condition {
     return named_days(world.kingdom(words.name("a calendar")), name)
   }
 
-  cycle = world.cycles.get(unicode.name_key(name)) else fail problem(
+  cycle = world.cycles.get(name_key(name)) else fail problem(
     "\"{name}\" isn't a cycle, so it needs \"in\" and a calendar, or \"is\" and a phase"
   )
 
@@ -103,8 +102,7 @@ fn read_simple(edit words: Tokens, world: World) -> Condition {
 }
 
 fn read_phase(edit words: Tokens, world: World, name: Str) -> Condition {
-  moon =
-    world.moons.get(unicode.name_key(name)) else fail problem("there's no moon called \"{name}\"")
+  moon = world.moons.get(name_key(name)) else fail problem("there's no moon called \"{name}\"")
   is_negated = words.eat("not")
   for phase in Phase.all {
     if words.eat(phase.label) {

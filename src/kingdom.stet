@@ -1,10 +1,9 @@
 // A kingdom's whole way of naming days, and how its dates are written and read.
-import unicode
 import ./calendar { Calendar, Date }
 import ./days { Day }
 import ./reigns { RegnalDate, Reigns }
 import ./seasons { Season }
-import ./tokens { Tokens, problem }
+import ./tokens { Tokens, name_key, problem }
 import ./week { Week }
 
 // What a name stands for in a kingdom, as an index into the list of those things.
@@ -25,10 +24,10 @@ pub fn Names.define(edit self, name: Str, meaning: Meaning) {
     fail problem("this calendar already has the name \"{name}\"")
   }
 
-  @meanings[unicode.name_key(name)] = meaning
+  @meanings[name_key(name)] = meaning
 }
 
-pub fn Names.get(self, name: Str) -> Meaning? { @meanings.get(unicode.name_key(name)) }
+pub fn Names.get(self, name: Str) -> Meaning? { @meanings.get(name_key(name)) }
 
 pub spec fn Names.has_months(self, months: [calendar.Month]) -> Bool {
   every at, month in months { @get(month.name) == :month(at) }

@@ -6,6 +6,9 @@ pub data Problem { message: Text }
 
 pub fn problem(message: Str) -> Problem { Problem { message } }
 
+// Names and titles are the same if they differ only in their case or their spacing.
+pub fn name_key(name: Str) -> Text { unicode.name_key(unicode.words(name).join(" ")) }
+
 // These words end a name, so no name can have them.
 const joining_words: List<Text> = ["and", "or", "not", "is", "in", "from", "every", "year"]
 

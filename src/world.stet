@@ -1,11 +1,10 @@
 // All that a campaign file defines.
-import unicode
 import ./beat { Beat }
 import ./condition { Clause }
 import ./days { Day, last_day }
 import ./kingdom { Kingdom, read_date }
 import ./moon { Moon }
-import ./tokens { Tokens, problem }
+import ./tokens { Tokens, name_key, problem }
 import ./turns { Turns }
 
 // Something other than a moon that comes round every so many days, such as a fair or a comet.
@@ -24,7 +23,7 @@ pub data World {
 }
 
 pub fn World.kingdom(self, name: Str) -> read Kingdom {
-  @kingdoms.get(unicode.name_key(name)) else fail problem("there's no calendar called \"{name}\"")
+  @kingdoms.get(name_key(name)) else fail problem("there's no calendar called \"{name}\"")
 }
 
 pub fn World.first_kingdom(self) -> read Kingdom {

@@ -1,12 +1,11 @@
 // Reads a campaign file. A block can only use the names that are defined above it.
-import unicode
 import ./condition { Clause, all_of }
 import ./condition_reader { read_clauses }
 import ./days { Day, last_day }
 import ./kingdom_reader { read_kingdom }
 import ./moon { Moon, Period, Phase }
 import ./outline { Block }
-import ./tokens { Tokens, problem }
+import ./tokens { Tokens, name_key, problem }
 import ./turns { Count, Endless, Turns, max_campaign_days }
 import ./world { Campaign, Cycle, Event, World }
 import ./beat
@@ -38,7 +37,7 @@ pub fn read_world(text: Str) -> World {
 fn add_kingdom(edit world: World, block: Block) {
   name = block.head.read((edit words) => read_unused_name(edit words, world))
   realm = read_kingdom(world, name, block)
-  world.kingdoms[unicode.name_key(name)] = realm
+  world.kingdoms[name_key(name)] = realm
 }
 
 // "Selune every 29.53 days, full on 15 Thaw 412 in Averon"
@@ -65,7 +64,7 @@ fn add_moon(edit world: World, block: Block) {
     Moon { name, period, known_phase, known_day: world.read_day(edit words) }
   })
 
-  world.moons[unicode.name_key(added.name)] = added
+  world.moons[name_key(added.name)] = added
 }
 
 // "Great Fair every 40 days for 3 days from 1 Seed 412 in Averon"
@@ -86,7 +85,7 @@ fn add_cycle(edit world: World, block: Block) {
     Cycle { name, beat: beat.every_so_often(period, length, world.read_day(edit words)) }
   })
 
-  world.cycles[unicode.name_key(added.name)] = added
+  world.cycles[name_key(added.name)] = added
 }
 
 fn add_campaign(edit world: World, block: Block) {
@@ -132,7 +131,7 @@ fn read_lengths(edit words: Tokens) -> List<Count> {
 fn add_event(edit world: World, block: Block) {
   block.allow(["when"])
   title = read_title(block)
-  key = unicode.name_key(title)
+  key = name_key(title)
   if world.events.get(key) is some(other) {
     fail block.head.problem("the event on line {other.line} has the same title")
   }
@@ -154,7 +153,7 @@ fn read_title(block: Block) -> Text {
 
 fn read_unused_name(edit words: Tokens, world: World) -> Text {
   name = words.new_name("a name")
-  key = unicode.name_key(name)
+  key = name_key(name)
   if world.kingdoms.has(key) or world.moons.has(key) or world.cycles.has(key) {
     fail problem("the name \"{name}\" is taken")
   }

@@ -53,3 +53,17 @@ test "a match on the last day of the common period is found" {
   // The cycles repeat every 35 days, which are days 36 to 70.
   expect first_match(event_or_condition(read_world(fairs), "Fifth and Seventh"), 36, 999) == 70
 }
+
+const salt_war: Str = embed "../examples/salt-war.txt"
+
+// This runs out of time if the ten million days ahead are searched for each clause.
+test "two weekdays at once are soon found to be impossible, whatever else the event needs" {
+  text = "Marketday in Averon and Restday in Averon and Sail in Salt Isles and not Selune is full "
+    + "and not Vesh is new and not Comet and Aldric II in Averon and not Frost in Averon "
+    + List.filled_by(10, day => "and not on day {day}").join(" ")
+  clauses = event_or_condition(read_world(salt_war), text)
+  expect diagnose(clauses, Turns.repeating(0, 48, [30])) == Diagnosis {
+    conflict: ["Marketday in Averon", "Restday in Averon"],
+    outlook: :impossible(146_097),
+  }
+}

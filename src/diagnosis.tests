@@ -1,3 +1,4 @@
+import random
 import ./condition_reader { event_or_condition }
 import ./world_reader { read_world }
 
@@ -66,4 +67,48 @@ test "two weekdays at once are soon found to be impossible, whatever else the ev
     conflict: ["Marketday in Averon", "Restday in Averon"],
     outlook: :impossible(146_097),
   }
+}
+
+// Each pair is on one cycle or calendar, or on two that are in step.
+table Clash  | one: Str             | other: Str           | period: Int {
+  weekdays   | "Work in Vale"       | "Rest in Vale"       | 18
+  monthdays  | "monthday 1 in Vale" | "monthday 2 in Vale" | 9
+  months     | "Frost in Vale"      | "Lamps in Vale"      | 9
+  phases     | "Pale is full"       | "Pale is new"        | 9
+  one_cycle  | "Fifth"              | "not Fifth"          | 5
+  two_cycles | "Fourth"             | "Odd Sixth"          | 12
+}
+
+// These rule out few days, and either don't repeat or take too long to repeat together.
+table Bystander | text: Str {
+  reign         | "Ann in Vale"
+  fixed_day     | "not on day 7"
+  rare          | "not Rare"
+  rarer         | "not Rarer"
+  slow_moon     | "Slow is not full"
+}
+
+const crowded_sky = """
+  {fairs}
+  cycle Fourth every 4 days from day 0
+  cycle Odd Sixth every 6 days from day 1
+  moon Pale every 4.5 days, full on day 0
+  moon Slow every 999.999999 days, full on day 0
+  calendar Vale
+    week Work, Rest
+    month Frost 7 days
+    festival Lamps 2 days
+    reign Ann from 1 Frost 1
+  """
+
+// This too runs out of time if the days ahead are searched.
+test "a clash within two cycles is soon found among any other clauses" (clash: Clash, seed: u64) {
+  var rng = random.new(seed)
+  var parts = List.filled_by(30, _ => Bystander.all[rng.below(Bystander.all.size)].text)
+  at = rng.below(parts.size)
+  parts.insert(at, clash.other)
+  parts.insert(rng.below(at + 1), clash.one)
+  clauses = event_or_condition(read_world(crowded_sky), parts.join(" and "))
+  expect diagnose(clauses, Turns.repeating(1, 2, [10]))
+    == Diagnosis { conflict: [clash.one, clash.other], outlook: :impossible(clash.period) }
 }

@@ -1,6 +1,7 @@
 // Finds out whether an event misses the whole campaign, and why.
 import ./condition { Clause, all_hold, all_of }
 import ./days { Day, last_day }
+import ./leap { common_period }
 import ./turns { Turns }
 
 // How far past the campaign we look for an event's next day.
@@ -97,8 +98,29 @@ fn conflicting(clauses: [Clause], first: Day, last: Day) -> List<Clause> {
   kept.map(at => clauses[at])
 }
 
-// Cycles that don't meet in one common period never will, so the search can stop there.
+// One clause that's slow to repeat, or never does, would have the search go through all the days.
+// So the clauses that soon repeat together are tried by themselves first, in case they clash.
 fn first_match(clauses: [Clause], first: Day, last: Day) -> Day? {
+  claim if result is some(day) { first <= day <= last and all_hold(clauses, day) }
+  claim never_meet(clauses, first, if result is some(day) { day - 1 } else { last })
+
+  for period in paired_periods(clauses) {
+    if period > last - first { break }
+    in_step = clauses.filter(clause => clause.condition.period() is some(own) and period % own == 0)
+    if search(in_step, first, last) is none { return none }
+  }
+
+  search(clauses, first, last)
+}
+
+// The numbers of days after which any one or two of the clauses repeat, from the shortest up.
+fn paired_periods(clauses: [Clause]) -> List<Int> {
+  own = Set.of(clauses.filter_map(clause => clause.condition.period())).keys()
+  Set.of(own.flat_map(a => own.filter_map(b => common_period(a, b)))).keys().sorted()
+}
+
+// Cycles that don't meet in one common period never will, so the search can stop there.
+fn search(clauses: [Clause], first: Day, last: Day) -> Day? {
   claim if result is some(day) { first <= day <= last and all_hold(clauses, day) }
   claim never_meet(clauses, first, if result is some(day) { day - 1 } else { last })
 

@@ -205,7 +205,7 @@ spec fn Kingdom.is_complete(self, written: WrittenDate) -> Bool {
 
 // Fails unless the date exists, and falls on the weekday that was written, if any.
 pub fn Kingdom.day_of(self, written: WrittenDate) -> Day {
-  claim if succeeds { @is_date_of(written, result) }
+  claim if succeeds { @is_date_of(written, result) and @is_complete(written) }
   claim every day: Day {
     if @is_date_of(written, day) and @is_complete(written) { succeeds and result == day }
   }

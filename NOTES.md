@@ -3,7 +3,17 @@
 ## Open questions
 - **Which turn gets an event that lasts several days and crosses into the next turn?** The spec says
   exactly one. So matching days in a row count as one occurrence, which belongs to the turn in which
-  it begins.
+  it begins. That also joins two things that merely touch: in the Salt War,
+  `Selune is full or Vesh is full` holds for one moon on the last day of turn 32 and for the other
+  on the next, and turn 33 lists neither. The alternative is to list every matching day in its own
+  turn.
+- **Should `starting when` begin a turn on every matching day?** It does, so
+  `turns 48 starting when Winter in Averon` gives 48 turns of one day. The alternative is one turn
+  for each run of matching days, as with events.
+- **Should these likely slips be refused?** Each has a valid reading, which we take without a
+  warning. `turns 10 of 1,461 days` is turns of 1 and 461 days, since `120,120,125` is a list too.
+  `festival Yule three days` is a one-day festival with that whole name. `monthday 99` never holds
+  if no month is that long, though `99 Frost` is refused.
 - **When does a reign's second year begin?** We chose the calendar's next new year, and not the
   anniversary of the accession.
 
@@ -23,20 +33,24 @@
   of year 1 that's in the week has the week's first name.
 - A festival comes between months, and never in the middle of one. Leap days go at the end of their
   month or festival, and are outside the week only in a festival.
-- A calendar needs a month that has at least one day in every year.
-- Before the first reign and in an interregnum, dates have the calendar's own year. A date that names
-  a ruler is refused if it's outside that reign, and the last reign never ends.
+- A month's leap rules add up in the years that they share. A festival that has at most one day in
+  every year is written with no number.
+- A calendar needs a month that has at least one day in every year, which may be a leap day.
+- Before the first reign and in an interregnum, dates have the calendar's own year. A date that
+  names a ruler is refused if it's outside that reign, and the last reign never ends.
 - A season that begins on a leap day begins on the next day in other years.
 - A moon is exactly full or new at noon on the day that the file gives. It's new, full or at a
-  quarter only on the one day in which that moment falls. So its period is at least 4 days, and it may
-  have 6 decimal places.
+  quarter only on the one day in which that moment falls. So its period is at least 4 days, and it
+  may have 6 decimal places.
 - Moons and cycles also run backward from the day that the file gives.
-- With `starting when`, the first turn begins at `start`, and each later matching day begins another.
+- With `starting when`, the first turn begins at `start`, and each later matching day begins
+  another.
 - An occurrence that's under way when the campaign starts belongs to turn 1, and occurrences are cut
   off at both ends of the campaign.
 - A warning looks 10,000,000 days past the campaign for the event's next day. It says "can never
   occur" only if the conflicting cycles repeat together within the days that were searched.
-- Names and titles are matched whatever their case and spacing. Within a calendar no two things share
-  a name, and nor do any two calendars, moons or cycles. `find` tries an event's title before a
-  condition.
+- Names and titles are matched whatever their case and spacing. Within a calendar no two things
+  share a name, and nor do any two calendars, moons or cycles. `find` tries an event's title before
+  a condition.
+- A line ends with LF or CR LF, and not with CR alone.
 - A condition may have 100 levels of parentheses.

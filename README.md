@@ -56,15 +56,17 @@ Build it with `stet release -o out/omens`, and put `out/` on your PATH.
 Events are dated in the file's first calendar, unless you choose one with `--in "Salt Isles"`.
 Matching days in a row are one occurrence, which belongs to the turn in which it begins.
 
-The exit code is 1 if `find` or `check` warns, 2 for a mistake in the file or the command, and
-otherwise 0.
+The exit code is 1 if `find` or `check` warns, 2 for a mistake in the file or the command or if
+reading or writing fails, and otherwise 0. A closed pipe ends `find` and `almanac` quietly, with
+141.
 
 ## The campaign file
 
 A block is a line at the margin and the indented lines below it. It can use what's defined above
-it. `#` begins a comment. Keywords are in lower case. A name begins with a capital and may have
-several words, but no numbers, commas or parentheses, and none of `and or not is in from every year`.
-The title of a campaign or an event can have any of those.
+it. `#` begins a comment. Keywords are in lower case, so a name can't begin with a letter from a to
+z. It may have several words, but no numbers, commas or parentheses, and none of
+`and or not is in from every year`. The title of a campaign or an event can have any of those. Write
+numbers in digits and with no commas, as in `1461`.
 
     calendar Vale
       week Workday, Marketday, Restday
@@ -106,9 +108,10 @@ a date and its calendar: `3 Sun 412 in Vale`, `Lamps 412 in Vale` or
 | `monthday 1 in Vale` | on that day of each month, but not of a festival |
 | `on DAY`, `before DAY`, `after DAY` | as it says, and here `turn 3` means the whole turn |
 
-Days run from -1,000,000,000 to 1,000,000,000, and a campaign lasts at most 10,000,000 of them. A
-year, a moon's period or a cycle lasts at most 1,000,000 days, and a calendar's leap rules have to
-repeat within 5,000,000 months and festivals.
+Days run from -1,000,000,000 to 1,000,000,000. A campaign lasts at most 10,000,000 of them, and ends
+before the very last. A year, a moon's period or a cycle lasts at most 1,000,000 days. A calendar's
+year 1 has to begin on one of the days, and its leap rules have to repeat within 5,000,000 months
+and festivals.
 
 ## What's proved, and what's tested
 
@@ -119,7 +122,11 @@ These are proved for every calendar, condition and campaign. Most are about runs
   of a reign in that reign's years. In a calendar's own years, later days have later dates.
 - In any calendar that's read from a file, the weekday, day, month, year and ruler that are written
   for a day are accepted, as that same day. A date is only taken for a day of which all its parts
-  are true. Joining those parts into text, and splitting text into them, is only tested.
+  are true, and only a festival that never has a second day can do without the day's number. Joining
+  those parts into text, and splitting text into them, is only tested.
+- A date with no year, such as a season's first day, is only accepted if some year has it.
+- When a calendar is anchored, all the parts of the anchor's date become true of its day. That the
+  rest of the file leaves it there, and that a good anchor is accepted, are only tested.
 - A day outside the week has no weekday and never advances it. Each other day has the next weekday.
 
 **Events**
@@ -143,10 +150,10 @@ These are proved for every calendar, condition and campaign. Most are about runs
   days after which the cycles repeat, and leaving out the conditions that aren't to blame.
 
 **Only tested**
-- That months have the lengths that their leap rules give, and that anchors, seasons, the years of a
-  reign, moons' phases and the starts of turns fall where the file says.
+- That months have the lengths that their leap rules give, and that seasons, the years of a reign,
+  cycles, moons' phases and the starts of turns fall where the file says.
 - Reading the file, its conditions and the command's options, and all the wording and layout.
-- That no input causes a crash.
+- That no input causes a crash, and that a clash within one or two cycles is found quickly.
 
 Most of that is tested against a model, which draws campaigns with several calendars anchored to
 each other and walks through their days one by one (src/model.tests). The output of all four

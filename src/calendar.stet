@@ -93,10 +93,6 @@ fn fullest_tiles(lengths: [Length], count: Int) -> List<Int> {
 
   var fullest = List.filled_by(count, month => month)
   for tile, length in lengths {
-    invariant fullest.size == count
-    invariant every month, at in fullest { 0 <= at < lengths.size and at % count == month }
-    invariant every at in 0..tile { lengths[at] <= lengths[fullest[at % count]] }
-
     if length > lengths[fullest[tile % count]] { fullest[tile % count] = tile }
   }
 

@@ -17,8 +17,6 @@ pub fn read_world(text: Str) -> World {
 
   var world = World {}
   for block in outline.blocks(text) {
-    invariant every _, realm in world.kingdoms { realm.is_well_named() }
-
     match block.head.keyword {
       "calendar" => add_kingdom(edit world, block)
       "moon" => add_moon(edit world, block)

@@ -303,3 +303,72 @@ test "check prints what the model does, for a drawn campaign" (seed: u64, era: E
     drawn.expect_warnings(home, "drawn", checked.stderr)
   })
 }
+
+// Winter runs over the new year, and the campaign's "turns" are on line 10.
+fn vale_war(start: Str, turns: Str) -> Text {
+  """
+    calendar Vale
+      week Workday, Marketday, Restday
+      month Frost 10 days
+      festival Lamps
+      month Sun 10 days
+      season Winter from 8 Sun
+      season Summer from 4 Frost
+    campaign War
+      start {start} in Vale
+      turns {turns}
+
+    """
+}
+
+test "a season begins one turn each year, and none if it's under way at the start" with scenarios {
+  war = vale_war("1 Frost 1", "3 starting when Winter in Vale")
+  with_tool(() => {
+    write_file("war.txt", "{war}event Lamp Night\n  when Lamps in Vale\n")
+    expect run_command("almanac war.txt") == printed("""
+      War
+
+      Turn 1 (18 days)
+        Vale  Workday, 1 Frost 1 to Marketday, 7 Sun 1
+        * Lamp Night: Lamps 1
+
+      Turn 2 (21 days)
+        Vale  Restday, 8 Sun 1 to Workday, 7 Sun 2
+        * Lamp Night: Lamps 2
+
+      Turn 3 (21 days)
+        Vale  Marketday, 8 Sun 2 to Restday, 7 Sun 3
+        * Lamp Night: Lamps 3
+      """)
+  })
+}
+
+test "days in a row begin one turn, even if they match for different reasons" with scenarios {
+  war = vale_war("10 Frost 1", "3 starting when Lamps in Vale or monthday 1 in Vale")
+  with_tool(() => {
+    write_file("war.txt", "{war}event The Cold\n  when Winter in Vale\n")
+    expect run_command("almanac war.txt") == printed("""
+      War
+
+      Turn 1 (1 day)
+        Vale  Workday, 10 Frost 1
+
+      Turn 2 (11 days)
+        Vale  Lamps 1 to Marketday, 10 Sun 1
+        * The Cold: Restday, 8 Sun 1 (6 days, into turn 3)
+
+      Turn 3 (10 days)
+        Vale  Restday, 1 Frost 2 to Restday, 10 Frost 2
+      """)
+  })
+}
+
+test "a condition that holds on every day never ends the first turn" with scenarios {
+  with_tool(() => {
+    write_file("war.txt", vale_war("1 Frost 1", "8 starting when Winter in Vale or Summer in Vale"))
+    expect run_command("check war.txt") == refused(
+      "war.txt:10: turn 1 doesn't end within 10,000,000 days of the start, "
+        + "and before day 1,000,000,000"
+    )
+  })
+}

@@ -30,6 +30,11 @@ pub spec fn Condition.holds(self, day: Day) -> Bool {
   }
 }
 
+// Whether it's the first of some matching days in a row.
+pub spec fn Condition.begins_run(self, day: Day) -> Bool {
+  day > -last_day and @holds(day) and not @holds(day - 1)
+}
+
 spec fn Condition.stays(self, holds: Bool, day: Int, until: Int) -> Bool {
   every later: Day {
     if day <= later < until { @holds(later) == holds }

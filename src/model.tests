@@ -134,7 +134,7 @@ fn Model.add_campaign(edit self, edit rng: Rng) {
   opener = @draw_term(edit rng)
   var starts: List<Int> = [first], rule = "starting when {opener.text}"
   for at in first + 1..window_size - 40 {
-    if opener.holds[at] and starts.size <= count { starts.push(at) }
+    if opener.holds[at] and not opener.holds[at - 1] and starts.size <= count { starts.push(at) }
   }
 
   if starts.size <= count or rng.below(3) == 0 {

@@ -24,8 +24,19 @@ pub fn Turns.repeating(first: Day, count: Count, lengths: [Count]) -> Turns {
   Turns.made(first, count, (turn, start) => Day.of(start + lengths[(turn - 1) % lengths.size]))
 }
 
-// After the first, a turn starts on each day that meets the condition.
+// After the first, a turn starts with each run of days that meet the condition.
 pub fn Turns.starting_when(first: Day, count: Count, condition: Condition) -> Turns {
+  claim if succeeds { result.first_day() == first and result.count() == count }
+
+  // Each later turn begins with a run, as does the day after the campaign. No run is passed over.
+  claim if succeeds {
+    every day: Day {
+      if first < day <= result.last_day() + 1 {
+        result.starts.has(day) == condition.begins_run(day)
+      }
+    }
+  }
+
   Turns.made(
     first,
     count,

@@ -24,3 +24,35 @@ test "a turn that never ends, or ends too late, is refused" {
   expect Turns.repeating(0, 3, [max_campaign_days / 2]) fails Endless { turn: 3 }
   expect Turns.repeating(last_day - 3, 2, [2]) fails Endless { turn: 2 }
 }
+
+// It holds on just the days that `matches` marks, from day 0, and after those if `is_held_forever`.
+fn marked(matches: [Bool], is_held_forever: Bool) -> Condition {
+  var parts = List<Condition>()
+  for day, is_match in matches {
+    if is_match {
+      parts.push(:all([:fact(:since(day)), :opposite(:fact(:since(day + 1)))]))
+    }
+  }
+
+  if is_held_forever { parts.push(:fact(:since(matches.size))) }
+  :any(parts)
+}
+
+test "there's a turn for each run that begins after the first day, and no more" (
+  matches: List<Bool>,
+  is_held_forever: Bool,
+) {
+  condition = marked(matches, is_held_forever)
+  var expected = List<(Int, Int)>(), day = 0
+  for run in (matches + [is_held_forever]).chunks_by(is_match => is_match) {
+    if run[0] and day > 0 { expected.push(((expected.last()?.1 else -1) + 1, day - 1)) }
+    day += run.size
+  }
+
+  for count in 1..=expected.size {
+    expect spans(Turns.starting_when(0, count, condition)) == expected[..count]
+  }
+
+  turn = expected.size + 1
+  expect Turns.starting_when(0, turn, condition) fails Endless { turn }
+}

@@ -7,9 +7,6 @@
   `Selune is full or Vesh is full` holds for one moon on the last day of turn 32 and for the other
   on the next, and turn 33 lists neither. The alternative is to list every matching day in its own
   turn.
-- **Should `starting when` begin a turn on every matching day?** It does, so
-  `turns 48 starting when Winter in Averon` gives 48 turns of one day. The alternative is one turn
-  for each run of matching days, as with events.
 - **Should these likely slips be refused?** Each has a valid reading, which we take without a
   warning. `turns 10 of 1,461 days` is turns of 1 and 461 days, since `120,120,125` is a list too.
   `festival Yule three days` is a one-day festival with that whole name. `monthday 99` never holds
@@ -26,6 +23,8 @@
 5. I'm warned about every event that never occurs during my campaign, and about no other.
 6. A date that doesn't exist is refused, and never taken for a nearby one.
 7. I'm never told that an event can never occur if there's any day on which it does.
+8. With `starting when`, every turn but the first begins on the first day of a run of matching days,
+   and no run that begins after the campaign's first day and within the campaign is passed over.
 
 ## Other rules
 - Every calendar has a year 0 and negative years, and its leap rules apply to them too.
@@ -43,8 +42,6 @@
   quarter only on the one day in which that moment falls. So its period is at least 4 days, and it
   may have 6 decimal places.
 - Moons and cycles also run backward from the day that the file gives.
-- With `starting when`, the first turn begins at `start`, and each later matching day begins
-  another.
 - An occurrence that's under way when the campaign starts belongs to turn 1, and occurrences are cut
   off at both ends of the campaign.
 - A warning looks 10,000,000 days past the campaign for the event's next day. It says "can never

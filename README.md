@@ -108,6 +108,18 @@ a date and its calendar: `3 Sun 412 in Vale`, `Lamps 412 in Vale` or
 | `monthday 1 in Vale` | on that day of each month, but not of a festival |
 | `on DAY`, `before DAY`, `after DAY` | as it says, and here `turn 3` means the whole turn |
 
+**With `starting when`,** the first turn begins at `start`. After that, a turn begins on each day
+that matches when the day before it doesn't. So matching days in a row begin one turn, even if they
+match for different reasons, and a run that's under way at `start` begins no further turn. The last
+turn ends the day before the next would begin. This gives one turn for each winter:
+
+    turns 24 starting when Winter in Vale
+
+The file is refused if a turn never ends, as when the condition holds on every day. Joining all the
+seasons with `or` does that, so to get a turn for each season, name their first days:
+
+    turns 24 starting when 20 Sun in Vale or Lamps in Vale
+
 Days run from -1,000,000,000 to 1,000,000,000. A campaign lasts at most 10,000,000 of them, and ends
 before the very last. A year, a moon's period or a cycle lasts at most 1,000,000 days. A calendar's
 year 1 has to begin on one of the days, and its leap rules have to repeat within 5,000,000 months
@@ -128,6 +140,12 @@ These are proved for every calendar, condition and campaign. Most are about runs
 - When a calendar is anchored, all the parts of the anchor's date become true of its day. That the
   rest of the file leaves it there, and that a good anchor is accepted, are only tested.
 - A day outside the week has no weekday and never advances it. Each other day has the next weekday.
+
+**Turns**
+- A campaign that's accepted with `starting when` has the first day and the number of turns that
+  were asked for. Every turn but the first begins on the first day of a run of matching days, as
+  does the day after the campaign, and no run that begins between is passed over. Reading those
+  from the file, and that it's refused only if a turn doesn't end in time, are only tested.
 
 **Events**
 - The search, which leaps from cycle to cycle, finds the first matching day and skips none.
@@ -151,7 +169,7 @@ These are proved for every calendar, condition and campaign. Most are about runs
 
 **Only tested**
 - That months have the lengths that their leap rules give, and that seasons, the years of a reign,
-  cycles, moons' phases and the starts of turns fall where the file says.
+  cycles, moons' phases and turns of set lengths fall where the file says.
 - Reading the file, its conditions and the command's options, and all the wording and layout.
 - That no input causes a crash, and that a clash within one or two cycles is found quickly.
 

@@ -102,6 +102,17 @@ pub fn Condition.find(self, wanted: Bool, first: Day, last: Day) -> Day? {
   none
 }
 
+// Returns the first day after `day`, and up to `last`, on which a run of matching days begins.
+pub fn Condition.next_run(self, day: Day, last: Day) -> Day? {
+  claim if result is some(found) { day < found <= last and @begins_run(found) }
+  claim every later: Day {
+    if day < later < (result else last + 1) { not @begins_run(later) }
+  }
+
+  gap = try @find(false, day, last)
+  @find(true, gap, last)
+}
+
 pub spec fn Condition.repeats(self, period: Int) -> Bool {
   period > 0 and every a: Day {
     every b: Day {

@@ -363,6 +363,21 @@ test "days in a row begin one turn, even if they match for different reasons" wi
   })
 }
 
+test "the seasons' first days give a turn for each season" with scenarios {
+  war = vale_war("1 Frost 1", "4 starting when 8 Sun in Vale or 4 Frost in Vale")
+  with_tool(() => {
+    write_file("war.txt", war)
+    expect run_command("find war.txt Winter in Vale") == printed("""
+      Turn 1: Workday, 1 Frost 1 (3 days)
+      Turn 3: Restday, 8 Sun 1 (6 days)
+      """)
+    expect run_command("find war.txt Summer in Vale") == printed("""
+      Turn 2: Workday, 4 Frost 1 (15 days)
+      Turn 4: Restday, 4 Frost 2 (15 days)
+      """)
+  })
+}
+
 test "a condition that holds on every day never ends the first turn" with scenarios {
   with_tool(() => {
     write_file("war.txt", vale_war("1 Frost 1", "8 starting when Winter in Vale or Summer in Vale"))

@@ -37,11 +37,7 @@ pub fn Turns.starting_when(first: Day, count: Count, condition: Condition) -> Tu
     }
   }
 
-  Turns.made(
-    first,
-    count,
-    (_, start) => condition.find(true, try Day.of(start + 1), latest_end(first)),
-  )
+  Turns.made(first, count, (_, start) => condition.next_run(start, latest_end(first)))
 }
 
 fn latest_end(first: Day) -> Day { min(first + max_campaign_days, last_day) }

@@ -57,6 +57,16 @@ same "$(grep -c '^  \* Tenth' out)" 1000000
 "$PROGRAM" almanac many --from 10000000 > out 2> err
 same "$(sed -n 3p out)" "Turn 10000000 (1 day)"
 
+# The most runs that a campaign has room for, and then a run that never ends.
+campaign '5000000 starting when Even' > runs
+"$PROGRAM" almanac runs --from 5000000 > out 2> err
+same "$(sed -n 3p out)" "Turn 5000000 (2 days)"
+campaign '1 starting when Even or not Even' > endless
+code=0
+"$PROGRAM" check endless 2> err || code=$?
+same "$code" 2
+same "$(grep -c "turn 1 doesn't end" err)" 1
+
 campaign '10000000 of 2 days' > over
 code=0
 "$PROGRAM" check over 2> err || code=$?

@@ -387,3 +387,17 @@ test "a condition that holds on every day never ends the first turn" with scenar
     )
   })
 }
+
+test "a number with a comma isn't taken for a list" with scenarios {
+  advice = "leave the comma out of a number, or put a space after it in a list"
+  with_tool(() => {
+    write_file("war.txt", vale_war("1 Frost 1", "10 of 1,461 days"))
+    expect run_command("check war.txt")
+      == refused("war.txt:10: \"1,461\" could be one number or two: {advice}")
+
+    leap = "  leap 1 day in Sun in years 1,100 of 400\n"
+    write_file("war.txt", "calendar Vale\n  month Sun 10 days\n{leap}")
+    expect run_command("date war.txt day 0")
+      == refused("war.txt:3: \"1,100\" could be one number or two: {advice}")
+  })
+}

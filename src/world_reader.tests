@@ -246,3 +246,73 @@ test "an anchor's year may be more than 1,000,000,000 days from year 1" {
     message: "year 1 would begin more than 1,000,000,000 days from day 0",
   }
 }
+
+// Each N is a place for a number.
+const numbered = """
+  calendar K
+    month A N days
+    festival F N days
+    leap N days in A every N years, except every N, unless every N
+    leap 1 day in F in years N, 2,3, N of N
+    anchor N A N is day N
+    season Wet from N A
+    reign Ann from 1 A N
+  moon Pale every N days, full on 1 A, year N of Ann in K
+  cycle Fair every N days for N days from day -N
+  campaign C
+    start day N
+    turns N of N, 2,3, N days
+  event E
+    when monthday N in K or N A in K or on turn N
+  """
+
+type Large = Int where 1000 <= it <= 3000
+
+test "a number that's written as the program prints it is refused, wherever it is" (number: Large) {
+  expect read_world(numbered.replace("N", "{number}")).events.size == 1
+
+  for at, byte in numbered.bytes {
+    if byte != 'N' { continue }
+    text = "{numbered[..at]}{number.with_commas()}{numbered[at + 1..]}".replace("N", "{number}")
+    line = numbered[..at].count("\n") + 1
+    expect read_world(text) fails LineProblem { line, .. }
+  }
+}
+
+// A comma, and then a number that's padded with zeros to `width` digits.
+data Listed { is_spaced_before: Bool, is_spaced_after: Bool, number: Small, width: Width }
+
+type Small = Int where 1 <= it <= 1100
+type Width = Int where 1 <= it <= 5
+type Listing = List<Listed> where it.size <= 4
+
+test "a list has the numbers that were written, unless two could be one" (
+  first: Small,
+  rest: Listing,
+) {
+  var text = "{first}", numbers: List<Int> = [first], is_unclear = false
+  for item in rest {
+    digits = item.number.zero_pad(item.width)
+    text.add(if item.is_spaced_before { " ," } else { "," })
+    text.add(if item.is_spaced_after { " {digits}" } else { digits })
+    numbers.push(item.number)
+    if digits.size == 3 and not item.is_spaced_before and not item.is_spaced_after {
+      is_unclear = true
+    }
+  }
+
+  leaps = "calendar K\n month A 1 day\n leap 1 day in A in years {text} of 1100"
+  turns = "campaign C\n start day 0\n turns {numbers.size} of {text} days"
+  if is_unclear {
+    for file in [leaps, turns] { expect read_world(file) fails LineProblem { line: 3, .. } }
+
+    return
+  }
+
+  expect read_world(leaps).kingdom("K").calendar.months[0].leaps[0].years
+    == :listed(Set.of(numbers), 1100)
+  campaign = read_world(turns).campaign else panic("the file has a campaign")
+  for at, number in numbers {
+    expect campaign.turns.last_day_of(at + 1) - campaign.turns.first_day_of(at + 1) + 1 == number
+  }
+}

@@ -8,9 +8,8 @@
   on the next, and turn 33 lists neither. The alternative is to list every matching day in its own
   turn.
 - **Should these likely slips be refused?** Each has a valid reading, which we take without a
-  warning. `turns 10 of 1,461 days` is turns of 1 and 461 days, since `120,120,125` is a list too.
-  `festival Yule three days` is a one-day festival with that whole name. `monthday 99` never holds
-  if no month is that long, though `99 Frost` is refused.
+  warning. `festival Yule three days` is a one-day festival with that whole name. `monthday 99`
+  never holds if no month is that long, though `99 Frost` is refused.
 - **When does a reign's second year begin?** We chose the calendar's next new year, and not the
   anniversary of the accession.
 

@@ -115,7 +115,7 @@ fn read_multiples(edit words: Tokens) -> LeapYears {
 fn read_listed_years(edit words: Tokens) -> LeapYears {
   words.need_unit("year")
   var years: List<Int> = [read_interval(edit words)]
-  while words.eat(",") { years.push(read_interval(edit words)) }
+  while words.eat_list_comma() { years.push(read_interval(edit words)) }
   words.need("of")
   cycle = read_interval(edit words)
   if years.first_where(year => year > cycle) is some(late) {

@@ -12,17 +12,35 @@ pub fn name_key(name: Str) -> Text { unicode.name_key(unicode.words(name).join("
 // These words end a name, so no name can have them.
 const joining_words: List<Text> = ["and", "or", "not", "is", "in", "from", "every", "year"]
 
-pub type Tokens { all: List<Text>, at: Size = 0 }
+// `unclear_commas` has the position of each comma that could be part of a number, as in "1,461".
+pub type Tokens { all: List<Text>, unclear_commas: Set<Int>, at: Size = 0 }
 
 // Commas and parentheses are tokens of their own, and white space separates the rest.
 pub fn Tokens.new(text: Str) -> Tokens {
-  spaced = text.replace(",", " , ").replace("(", " ( ").replace(")", " ) ")
-  all = unicode.words(spaced).map(word => Text(word))
+  spaced = text.replace("(", " ( ").replace(")", " ) ")
+  pieces = spaced.split(',').list()
+  var all = List<Text>(), unclear_commas = Set<Int>()
+  for at, piece in pieces {
+    if at > 0 {
+      if could_be_one_number(pieces[at - 1], piece) { unclear_commas.add(all.size) }
+      all.push(",")
+    }
+
+    for word in unicode.words(piece) { all.push(word) }
+  }
+
   if all.any(word => word.char_list().any(c => c.is_unsafe_to_print())) {
     fail problem("control characters aren't allowed")
   }
 
-  Tokens { all }
+  Tokens { all, unclear_commas }
+}
+
+const digit = ascii_set("0123456789")
+
+// Whether a comma between these has a digit directly before it, and exactly three directly after.
+fn could_be_one_number(before: Str, after: Str) -> Bool {
+  before.bytes.last() is some(last) and last.is_digit() and after.bytes.skip(0, digit) == 3
 }
 
 fn is_number(token: Str) -> Bool {
@@ -66,6 +84,18 @@ pub fn Tokens.eat(edit self, phrase: Str) -> Bool {
 
 pub fn Tokens.need(edit self, phrase: Str) {
   if not @eat(phrase) { fail @unexpected("\"{phrase}\"") }
+}
+
+// Takes the comma after a number in a list, if there is one.
+pub fn Tokens.eat_list_comma(edit self) -> Bool {
+  if @unclear_commas.has(@at) {
+    fail problem(
+      "\"{@all[@at - 1]},{@all[@at + 1]}\" could be one number or two: "
+        + "leave the comma out of a number, or put a space after it in a list"
+    )
+  }
+
+  @eat(",")
 }
 
 // Takes a unit such as "day", or its plural.

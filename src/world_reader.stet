@@ -119,7 +119,7 @@ fn read_lengths(edit words: Tokens) -> List<Count> {
   var lengths = List<Count>()
   loop {
     lengths.push(words.number("a number of days", 1, max_campaign_days))
-    if not words.eat(",") { break }
+    if not words.eat_list_comma() { break }
   }
 
   words.need_unit("day")

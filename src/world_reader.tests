@@ -247,6 +247,15 @@ test "an anchor's year may be more than 1,000,000,000 days from year 1" {
   }
 }
 
+test "only a list of numbers minds what's around a comma" {
+  expect turn_starts("4 of 10,10,11 days") == [101, 111, 121, 132]
+  expect turn_starts("4 of 120, 120, 125 days") == [101, 221, 341, 466]
+  expect turn_starts("4 of 120,120,125 days") fails LineProblem { line: 18, .. }
+  expect read_world("event The 1,001 Nights\n when on day 0").events.has("the 1,001 nights")
+  expect read_world("calendar K\n month A 1 day\n week D1,100th").kingdom("K").date_text(1)
+    == "100th, 1 A 2"
+}
+
 // Each N is a place for a number.
 const numbered = """
   calendar K

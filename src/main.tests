@@ -401,3 +401,12 @@ test "a number with a comma isn't taken for a list" with scenarios {
       == refused("war.txt:3: \"1,100\" could be one number or two: {advice}")
   })
 }
+
+test "a festival's length in words isn't taken for part of its name" with scenarios {
+  with_tool(() => {
+    write_file("war.txt", vale_war("1 Frost 1", "1 of 1 day").replace("Lamps", "Lamps three days"))
+    expect run_command("date war.txt day 0") == refused(
+      "war.txt:4: \"Lamps three days\" has no length: write the number of days in digits"
+    )
+  })
+}

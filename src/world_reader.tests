@@ -325,3 +325,33 @@ test "a list has the numbers that were written, unless two could be one" (
     expect campaign.turns.last_day_of(at + 1) - campaign.turns.first_day_of(at + 1) + 1 == number
   }
 }
+
+table Word | text: Str {
+  three    | "three"
+  signed   | "+3"
+  range    | "2-3"
+  day      | "day"
+  days     | "days"
+  capital  | "Days"
+  holidays | "holidays"
+}
+
+type Phrase = List<Word> where it.size <= 3
+
+test "a festival has the length that's given, and one day only if it doesn't end with \"days\"" (
+  phrase: Phrase,
+  length: u8?,
+) {
+  name = "Dog{phrase.map(word => " {word.text}").join("")}"
+  given = if length is some(days) { "{days} days" } else { "" }
+  text = "calendar K\n month A 1 day\n festival {name} {given}"
+  if length is none and phrase.last() == :days {
+    expect read_world(text) fails LineProblem {
+      line: 3,
+      message: "\"{name}\" has no length: write the number of days in digits",
+    }
+  } else {
+    festival = read_world(text).kingdom("K").calendar.months[1]
+    expect festival.name == name and festival.days == (length else 1)
+  }
+}

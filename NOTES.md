@@ -7,9 +7,8 @@
   `Selune is full or Vesh is full` holds for one moon on the last day of turn 32 and for the other
   on the next, and turn 33 lists neither. The alternative is to list every matching day in its own
   turn.
-- **Should these likely slips be refused?** Each has a valid reading, which we take without a
-  warning. `festival Yule three days` is a one-day festival with that whole name. `monthday 99`
-  never holds if no month is that long, though `99 Frost` is refused.
+- **Should `monthday 99` be refused if no month is that long?** It's accepted and never holds,
+  though `99 Frost` is refused.
 - **When does a reign's second year begin?** We chose the calendar's next new year, and not the
   anniversary of the accession.
 

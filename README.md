@@ -67,7 +67,9 @@ it. `#` begins a comment. Keywords are in lower case, so a name can't begin with
 z. It may have several words, but no numbers, commas or parentheses, and none of
 `and or not is in from every year`. The title of a campaign or an event can have any of those. Write
 numbers in digits and with no commas, as in `1461`. In a list, a comma that has a digit directly
-before it and exactly three directly after it is refused, so write `120, 125` and not `120,125`.
+before it and exactly three directly after it is refused, so write `120, 125` and not `120,125`. A
+festival whose name ends with the word `days` in lower case needs its length, as in
+`festival Dog days 3 days`.
 
     calendar Vale
       week Workday, Marketday, Restday

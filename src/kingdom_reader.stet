@@ -66,7 +66,12 @@ fn read_months(block: Block, edit names: Names) -> List<Month> {
 // "Thaw 30 days". A festival lasts one day unless it says otherwise.
 fn read_month(edit words: Tokens, is_festival: Bool) -> Month {
   name = words.new_name("a name")
-  days = if is_festival and words.is_at_end() { 1 } else { read_days(edit words, least: 0) }
+  lacks_length = is_festival and words.is_at_end()
+  if lacks_length and name.ends_with(" days") {
+    fail problem("\"{name}\" has no length: write the number of days in digits")
+  }
+
+  days = if lacks_length { 1 } else { read_days(edit words, least: 0) }
   Month { name, days, is_festival }
 }
 

@@ -410,3 +410,31 @@ test "a festival's length in words isn't taken for part of its name" with scenar
     )
   })
 }
+
+// Sun has 11 days at the most, since its leap rules never share a year. Only a festival has 12.
+const long_feast = """
+  calendar Vale
+    month Frost 10 days
+    festival Long Feast 12 days
+    festival Dog Days
+    month Sun 9 days
+    leap 2 days in Sun in years 1,2 of 4
+    leap 1 day in Sun in years 3 of 4
+  campaign War
+    start 1 Frost 1 in Vale
+    turns 4 of 10,11, 100 days
+  """
+
+test "a monthday is refused if no month is ever that long" with scenarios {
+  reason = "no month of Vale ever has a day 12"
+  with_tool(() => {
+    write_file("war.txt", long_feast)
+    expect run_command("find war.txt 'monthday 11 in Vale'")
+      == printed("Turn 3: 11 Sun 1\nTurn 3: 11 Sun 2")
+    expect run_command("find war.txt 'monthday 12 in Vale or Dog Days in Vale'")
+      == refused("no event has that title, and it isn't a condition: {reason}")
+
+    write_file("war.txt", "{long_feast}\nevent Work\n  when not monthday 12 in Vale\n")
+    expect run_command("check war.txt") == refused("war.txt:12: {reason}")
+  })
+}

@@ -78,7 +78,7 @@ fn read_simple(edit words: Tokens, world: World) -> Condition {
 
   if words.eat("monthday") {
     number = words.number("a day", 1, max_year_days)
-    return :fact(:monthday(world.read_kingdom(edit words).calendar, number))
+    return monthdays(world.read_kingdom(edit words), number)
   }
 
   if words.is_at_number() {
@@ -111,6 +111,16 @@ fn read_phase(edit words: Tokens, world: World, name: Str) -> Condition {
   }
 
   fail words.unexpected("a phase ({Phase.all.map(phase => phase.label).join(", ")})")
+}
+
+// That day of each month, but not of a festival.
+fn monthdays(realm: Kingdom, number: Int) -> Condition {
+  require number >= 1
+  claim succeeds == any at, month in realm.calendar.months {
+    not month.is_festival and realm.calendar.ever_has(at, number)
+  }
+
+  :fact(:monthday(realm.calendar, number))
 }
 
 // The days of a month, a festival, a weekday, a season or a reign.

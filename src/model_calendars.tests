@@ -42,6 +42,7 @@ pub data Realm {
   week: List<Text>,
   days: List<Known>,
   longest: Map<Text, Int>,
+  last_monthday: Int,  // the most days of any month that isn't a festival
 }
 
 pub fn between(edit rng: Rng, low: Int, high: Int) -> Int { low + rng.below(high - low + 1) }
@@ -235,7 +236,10 @@ fn draw_realm(edit rng: Rng, era: Era, above: [Realm], name: Text) -> Realm {
   if not week.is_empty() { name_weekdays(edit days, week, known, weekday) }
 
   longest = Map.of(months, month => (month.name, month.most_days()))
-  var realm = Realm { name, block, week, days: copy days[anchor - place..][..window_size], longest }
+  lengths = months.filter(month => not month.is_festival).map(month => month.most_days())
+  last_monthday = lengths.max() else panic("a calendar has a month")
+  window = copy days[anchor - place..][..window_size]
+  var realm = Realm { name, block, week, days: window, longest, last_monthday }
   draw_reigns(edit rng, edit realm)
   realm
 }

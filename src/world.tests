@@ -1,6 +1,7 @@
 // Dates as a user gives and sees them, in drawn calendars that are anchored to each other.
 import random
-import ./model_calendars { Era, Known, Realm, draw_realms, window_size }
+import ./model_calendars { Era, Known, Realm, draw_realms, one_of, window_size }
+import ./outline { LineProblem }
 import ./tokens { Problem }
 import ./world_reader { read_world }
 
@@ -66,6 +67,26 @@ test "a date with no year is accepted exactly if some year has it" (seed: u64, e
 
       expect world.kingdom(realm.name).anniversary(longest + 1, month) fails Problem {
         message: "{month} never has a day {longest + 1}",
+      }
+    }
+  }
+}
+
+test "a monthday is accepted exactly if some month has it in some year" (seed: u64, era: Era) {
+  var rng = random.new(seed)
+  realms = draw_realms(edit rng, era)
+  file = realms.map(realm => realm.block).join("")
+  line = file.count("\n") + 2
+  realm = one_of(edit rng, realms)
+  condition = one_of(edit rng, ["X", "not X", "on day 0 or (X and on day 1)"])
+  for number in 1..=realm.last_monthday + 3 {
+    text = "{file}event E\n  when {condition.replace("X", "monthday {number} in {realm.name}")}"
+    if number <= realm.last_monthday {
+      expect read_world(text).events.size == 1
+    } else {
+      expect read_world(text) fails LineProblem {
+        line,
+        message: "no month of {realm.name} ever has a day {number}",
       }
     }
   }

@@ -7,8 +7,6 @@
   `Selune is full or Vesh is full` holds for one moon on the last day of turn 32 and for the other
   on the next, and turn 33 lists neither. The alternative is to list every matching day in its own
   turn.
-- **Should `monthday 99` be refused if no month is that long?** It's accepted and never holds,
-  though `99 Frost` is refused.
 - **When does a reign's second year begin?** We chose the calendar's next new year, and not the
   anniversary of the accession.
 
@@ -23,6 +21,7 @@
 7. I'm never told that an event can never occur if there's any day on which it does.
 8. With `starting when`, every turn but the first begins on the first day of a run of matching days,
    and no run that begins after the campaign's first day and within the campaign is passed over.
+9. A `monthday` is accepted exactly if some month has that day in some year.
 
 ## Other rules
 - Every calendar has a year 0 and negative years, and its leap rules apply to them too.

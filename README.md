@@ -108,7 +108,7 @@ a date and its calendar: `3 Sun 412 in Vale`, `Lamps 412 in Vale` or
 | `Fair` | on the days of a cycle |
 | `Winter in Vale` | in a season, a month, a festival or a reign, or on a weekday |
 | `3 Sun in Vale` | on that date in each year that has it |
-| `monthday 1 in Vale` | on that day of each month, but not of a festival |
+| `monthday 1 in Vale` | on that day of each month, but not of a festival. It's refused unless some month has that day in some year |
 | `on DAY`, `before DAY`, `after DAY` | as it says, and here `turn 3` means the whole turn |
 
 **With `starting when`,** the first turn begins at `start`. After that, a turn begins on each day
@@ -140,6 +140,8 @@ These are proved for every calendar, condition and campaign. Most are about runs
   are true, and only a festival that never has a second day can do without the day's number. Joining
   those parts into text, and splitting text into them, is only tested.
 - A date with no year, such as a season's first day, is only accepted if some year has it.
+- A `monthday` is accepted exactly if some month has that day in some year. Leap days count, and
+  festivals don't. Reading its number and its calendar is only tested.
 - When a calendar is anchored, all the parts of the anchor's date become true of its day. That the
   rest of the file leaves it there, and that a good anchor is accepted, are only tested.
 - A day outside the week has no weekday and never advances it. Each other day has the next weekday.

@@ -120,7 +120,13 @@ fn monthdays(realm: Kingdom, number: Int) -> Condition {
     not month.is_festival and realm.calendar.ever_has(at, number)
   }
 
-  :fact(:monthday(realm.calendar, number))
+  for at, month in realm.calendar.months {
+    if not month.is_festival and number <= realm.calendar.most_days(at) {
+      return :fact(:monthday(realm.calendar, number))
+    }
+  }
+
+  fail problem("no month of {realm.name} ever has a day {number}")
 }
 
 // The days of a month, a festival, a weekday, a season or a reign.

@@ -81,7 +81,7 @@ fn Model.draw_calendar_term(self, edit rng: Rng) -> Term {
     (1, _, some(name), _) => term("{name} {place}", at => days[at].season == name)
     (2, _, _, some((name, _))) => term("{name} {place}", at => days[at].reign?.0 == name)
     (3, _, _, _) => term("{known.in_year} {place}", at => days[at].in_year == known.in_year)
-    (4, _, _, _) => term(
+    (4, _, _, _) if known.day <= realm.last_monthday => term(
       "monthday {known.day} {place}",
       at => days[at].day == known.day and not days[at].is_festival,
     )

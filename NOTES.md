@@ -1,14 +1,7 @@
 # Notes
 
 ## Open questions
-- **Which turn gets an event that lasts several days and crosses into the next turn?** The spec says
-  exactly one. So matching days in a row count as one occurrence, which belongs to the turn in which
-  it begins. That also joins two things that merely touch: in the Salt War,
-  `Selune is full or Vesh is full` holds for one moon on the last day of turn 32 and for the other
-  on the next, and turn 33 lists neither. The alternative is to list every matching day in its own
-  turn.
-- **When does a reign's second year begin?** We chose the calendar's next new year, and not the
-  anniversary of the accession.
+None.
 
 ## Rules that must always hold
 1. Every day converts to each calendar and back unchanged.
@@ -34,11 +27,15 @@
 - A calendar needs a month that has at least one day in every year, which may be a leap day.
 - Before the first reign and in an interregnum, dates have the calendar's own year. A date that
   names a ruler is refused if it's outside that reign, and the last reign never ends.
+- A reign's second year begins at the calendar's next new year, and not on the anniversary of the
+  accession.
 - A season that begins on a leap day begins on the next day in other years.
 - A moon is exactly full or new at noon on the day that the file gives. It's new, full or at a
   quarter only on the one day in which that moment falls. So its period is at least 4 days, and it
   may have 6 decimal places.
 - Moons and cycles also run backward from the day that the file gives.
+- Matching days in a row are one occurrence, in the turn where it begins, even if they match for
+  different reasons.
 - An occurrence that's under way when the campaign starts belongs to turn 1, and occurrences are cut
   off at both ends of the campaign.
 - A warning looks 10,000,000 days past the campaign for the event's next day. It says "can never

@@ -123,6 +123,8 @@ seasons with `or` does that, so to get a turn for each season, name their first 
 
     turns 24 starting when 20 Sun in Vale or Lamps in Vale
 
+That needs first days that every year has, and that aren't next to each other.
+
 Days run from -1,000,000,000 to 1,000,000,000. A campaign lasts at most 10,000,000 of them, and ends
 before the very last. A year, a moon's period or a cycle lasts at most 1,000,000 days. A calendar's
 year 1 has to begin on one of the days, and its leap rules have to repeat within 5,000,000 months
@@ -149,8 +151,9 @@ These are proved for every calendar, condition and campaign. Most are about runs
 **Turns**
 - A campaign that's accepted with `starting when` has the first day and the number of turns that
   were asked for. Every turn but the first begins on the first day of a run of matching days, as
-  does the day after the campaign, and no run that begins between is passed over. Reading those
-  from the file, and that it's refused only if a turn doesn't end in time, are only tested.
+  does the day after the campaign. No run that begins after the first day and within the campaign
+  is passed over. Reading the `start` and `turns` lines, and that a campaign is refused only if a
+  turn doesn't end in time, are only tested.
 
 **Events**
 - The search, which leaps from cycle to cycle, finds the first matching day and skips none.

@@ -15,6 +15,10 @@ None.
 8. With `starting when`, every turn but the first begins on the first day of a run of matching days,
    and no run that begins after the campaign's first day and within the campaign is passed over.
 9. A `monthday` is accepted exactly if some month has that day in some year.
+10. An omen is never false, and an aftermath never lacks its cause: each day of an event with a
+    leader was picked by an occurrence that `find` lists for that leader.
+11. Every picked day is announced, in exactly one turn, unless `at most` is used up.
+12. An event never occurs more often than its `at most` allows.
 
 ## Other rules
 - Every calendar has a year 0 and negative years, and its leap rules apply to them too.
@@ -38,8 +42,14 @@ None.
   different reasons.
 - An occurrence that's under way when the campaign starts belongs to turn 1, and occurrences are cut
   off at both ends of the campaign.
-- A warning looks 10,000,000 days past the campaign for the event's next day. It says "can never
-  occur" only if the conflicting cycles repeat together within the days that were searched.
+- A warning about an event with no leader looks 10,000,000 days past the campaign for its next day.
+  It says "can never occur" only if the conflicting cycles repeat together within the days that were
+  searched. It goes by the `when` lines alone, so for an event with `at most` it may name a day
+  after the campaign, on which `date` doesn't show the event.
+- A warning about an event with a leader names just that leader, by the leader's own title, and not
+  those further up the chain.
+- A leader may be defined above the campaign, if it has only `when` lines.
+- `at most` doesn't stand in for `when`: an event with no leader still needs one.
 - Names and titles are matched whatever their case and spacing. Within a calendar no two things
   share a name, and nor do any two calendars, moons or cycles. `find` tries an event's title before
   a condition.

@@ -5,7 +5,8 @@ import ./diagnosis { diagnose, never_meet }
 import ./kingdom { Kingdom }
 import ./moon { Moon, Phase }
 import ./reports
-import ./schedule { Occurrence, Walk, all_beginnings, begins, is_due, is_whole, occurrences }
+import ./runs { Occurrence }
+import ./schedule { Walk, all_beginnings, begins, is_due, is_whole, occurrences }
 import ./tokens { problem }
 import ./world { Campaign, Event, World }
 

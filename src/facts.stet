@@ -2,6 +2,7 @@
 import ./beat { Beat }
 import ./calendar { Calendar }
 import ./days { Day, are_in_step, last_day }
+import ./runs { Runs }
 import ./seasons { Anniversary, anniversary_of }
 import ./week { Week }
 
@@ -11,6 +12,7 @@ pub type Fact =
   | reached(Frozen<Calendar>, Anniversary)  // It's this date, or later in the same year.
   | monthday(Frozen<Calendar>, Int)         // It's this day of a month, and not of a festival.
   | weekday(Frozen<Calendar>, Weekday)
+  | listed(Frozen<Runs>)  // It's one of these days.
 
 pub data Weekday { week: Week, index: Int } where 0 <= index < week.names.size
 
@@ -26,6 +28,7 @@ pub spec fn Fact.holds(self, day: Day) -> Bool {
       not calendar.is_outside_week(day) and calendar.date_of(day).day == number
     :weekday(calendar, wanted) =>
       not calendar.is_outside_week(day) and wanted.week.position(calendar, day) == wanted.index
+    :listed(runs) => runs.has(day)
   }
 }
 
@@ -58,6 +61,10 @@ pub fn Fact.stretch(self, day: Day) -> Stretch {
       one_day(calendar, day, if is_ahead { number - calendar.date_of(day).day } else { none })
     }
     :weekday(calendar, wanted) => one_day(calendar, day, days_until(calendar, wanted, day))
+    :listed(runs) => {
+      (holds, until) = runs.stretch(day)
+      Stretch { holds, until }
+    }
   }
 }
 
@@ -85,7 +92,7 @@ pub fn Fact.period(self) -> Int? {
   claim if result is some(period) { period > 0 }
 
   match self {
-    :since(_) => none
+    :since(_) | :listed(_) => none
     :beat(beat) => beat.repeats_after()
     :reached(calendar, _) | :monthday(calendar, _) => calendar.period()
     :weekday(calendar, wanted) => {
@@ -100,7 +107,7 @@ pub proof fn fact_repeats(fact: Fact, period: Int, a: Day, b: Day) {
   claim fact.holds(a) == fact.holds(b)
 
   match fact {
-    :since(_) => {}
+    :since(_) | :listed(_) => {}
     :beat(steady) => beat.beat_repeats(steady, a, b)
     :reached(counter, _) | :monthday(counter, _) =>
       calendar.dates_repeat(counter, a, b, (b - a) / period)

@@ -1,12 +1,13 @@
 // What happens in each turn of a campaign, as text.
-import ./condition { Clause, Condition, all_of }
+import ./condition { Clause, Condition }
 import ./days { Day }
-import ./diagnosis { diagnose, never_meet }
+import ./diagnosis { diagnose }
 import ./kingdom { Kingdom }
 import ./moon { Moon, Phase }
 import ./reports
 import ./runs { Occurrence }
 import ./schedule { Walk, all_beginnings, begins, is_due, is_whole, occurrences }
+import ./story { Timing }
 import ./tokens { problem }
 import ./world { Campaign, Event, World }
 
@@ -50,7 +51,7 @@ data Omen { key: Str, title: Str, found: Occurrence }
 spec fn Almanac.is_omen(self, omen: Omen, turn: Int) -> Bool {
   @world.events.get(omen.key) is some(event)
     and omen.title == event.title
-    and is_whole(all_of(event.clauses), @campaign.turns, omen.found)
+    and is_whole(event.timing.condition(), @campaign.turns, omen.found)
     and @campaign.turns.has(turn, omen.found.first)
 }
 
@@ -67,7 +68,7 @@ fn Almanac.omens(self, turn: Int) -> List<Omen> {
   claim every omen in result { @is_omen(omen, turn) }
   claim every key, event in @world.events {
     every day: Day {
-      if @campaign.turns.has(turn, day) and begins(all_of(event.clauses), @campaign.turns, day) {
+      if @campaign.turns.has(turn, day) and begins(event.timing.condition(), @campaign.turns, day) {
         any omen in result { omen.key == key and omen.found.first == day }
       }
     }
@@ -80,7 +81,7 @@ fn Almanac.omens(self, turn: Int) -> List<Omen> {
   for key, event in @world.events {
     invariant has_no_repeat(omens) and every omen in omens { not _rest.has(omen.key) }
 
-    listed = occurrences(all_of(event.clauses), @campaign.turns, turn)
+    listed = occurrences(event.timing.condition(), @campaign.turns, turn)
     spec earlier = omens
     for at, found in listed {
       invariant omens.size == earlier.size + at
@@ -199,7 +200,7 @@ fn Almanac.tally(self, event: Condition) -> Tally {
 }
 
 fn Almanac.summary_row(self, event: Event) -> List<Text> {
-  Tally { count, first_turn, last_turn } = @tally(all_of(event.clauses))
+  Tally { count, first_turn, last_turn } = @tally(event.timing.condition())
   if count == 0 { return [event.title, "never"] }
 
   span = if first_turn == last_turn {
@@ -211,15 +212,29 @@ fn Almanac.summary_row(self, event: Event) -> List<Text> {
   [event.title, "{count.with_noun("time")}, {span}"]
 }
 
-pub spec fn Almanac.misses(self, clauses: [Clause]) -> Bool {
-  never_meet(clauses, @campaign.turns.first_day(), @campaign.turns.last_day())
+pub spec fn Almanac.misses(self, event: Timing) -> Bool {
+  every day: Day {
+    if @campaign.turns.first_day() <= day <= @campaign.turns.last_day() { not event.holds(day) }
+  }
 }
 
 // Returns none if the event occurs during the campaign. `name` is what the warning calls it.
-pub fn Almanac.warning(self, name: Str, clauses: [Clause]) -> Text? {
-  claim (result is not none) == @misses(clauses)
+pub fn Almanac.warning(self, name: Str, event: Timing) -> Text? {
+  claim (result is not none) == @misses(event)
   claim if result is some(text) { text.starts_with("warning: \"{name}\" never occurs") }
 
+  reason = try @why_missed(event)
+  "warning: \"{name}\" never occurs during the campaign\n  {reason}"
+}
+
+fn Almanac.why_missed(self, event: Timing) -> Text? {
+  story = event.story else return @why_never_met(event.clauses)
+  if not story.days.all.is_empty() { return none }
+
+  @why_never_met(event.clauses) else panic("a limit keeps the first occurrence")
+}
+
+fn Almanac.why_never_met(self, clauses: [Clause]) -> Text? {
   found = try diagnose(clauses, @campaign.turns)
   cause = if found.conflict.size == 1 { "This never holds" } else { "These never hold together" }
   outlook = match found.outlook {
@@ -232,9 +247,5 @@ pub fn Almanac.warning(self, name: Str, clauses: [Clause]) -> Text? {
     :not_within(days) => "Nor does it occur within {days.with_noun("day")} after the campaign."
   }
 
-  """
-    warning: "{name}" never occurs during the campaign
-      {cause} in that time: {found.conflict.join("; ")}
-      {outlook}
-    """
+  "{cause} in that time: {found.conflict.join("; ")}\n  {outlook}"
 }

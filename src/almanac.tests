@@ -143,10 +143,10 @@ test "an event's turns, dates and warning match the model" (
 ) {
   world = read_world(file_text(setup))
   book = Almanac(world, none)
-  clauses = event_or_condition(world, "{a.text} and ({b.text} or {c.text})")
+  event = event_or_condition(world, "{a.text} and ({b.text} or {c.text})")
   var lines = List<Text>()
-  book.list(all_of(clauses), line => lines.push(line))
+  book.list(event.condition(), line => lines.push(line))
   expected = expected_lines(setup, a, b, c)
   expect lines == expected
-  expect (book.warning("E", clauses) is not none) == expected.is_empty()
+  expect (book.warning("E", event) is not none) == expected.is_empty()
 }

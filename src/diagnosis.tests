@@ -13,7 +13,7 @@ const fairs = """
 
 // The campaign is from day `first` to 19 days later.
 fn diagnosis_of(text: Str, first: Day = 1) -> Diagnosis? {
-  diagnose(event_or_condition(read_world(fairs), text), Turns.repeating(first, 2, [10]))
+  diagnose(event_or_condition(read_world(fairs), text).clauses, Turns.repeating(first, 2, [10]))
 }
 
 test "an event on the campaign's first or last day gets no warning" {
@@ -52,7 +52,8 @@ test "an event is called impossible only if a whole period of its cycles was sea
 
 test "a match on the last day of the common period is found" {
   // The cycles repeat every 35 days, which are days 36 to 70.
-  expect first_match(event_or_condition(read_world(fairs), "Fifth and Seventh"), 36, 999) == 70
+  expect first_match(event_or_condition(read_world(fairs), "Fifth and Seventh").clauses, 36, 999)
+    == 70
 }
 
 const salt_war: Str = embed "../examples/salt-war.txt"
@@ -62,7 +63,7 @@ test "two weekdays at once are soon found to be impossible, whatever else the ev
   text = "Marketday in Averon and Restday in Averon and Sail in Salt Isles and not Selune is full "
     + "and not Vesh is new and not Comet and Aldric II in Averon and not Frost in Averon "
     + List.filled_by(10, day => "and not on day {day}").join(" ")
-  clauses = event_or_condition(read_world(salt_war), text)
+  clauses = event_or_condition(read_world(salt_war), text).clauses
   expect diagnose(clauses, Turns.repeating(0, 48, [30])) == Diagnosis {
     conflict: ["Marketday in Averon", "Restday in Averon"],
     outlook: :impossible(146_097),
@@ -108,7 +109,7 @@ test "a clash within two cycles is soon found among any other clauses" (clash: C
   at = rng.below(parts.size)
   parts.insert(at, clash.other)
   parts.insert(rng.below(at + 1), clash.one)
-  clauses = event_or_condition(read_world(crowded_sky), parts.join(" and "))
+  clauses = event_or_condition(read_world(crowded_sky), parts.join(" and ")).clauses
   expect diagnose(clauses, Turns.repeating(1, 2, [10]))
     == Diagnosis { conflict: [clash.one, clash.other], outlook: :impossible(clash.period) }
 }

@@ -3,7 +3,6 @@ import cli
 import io
 import system
 import ./almanac { Almanac }
-import ./condition { all_of }
 import ./condition_reader { event_or_condition }
 import ./outline { LineProblem }
 import ./reports
@@ -58,40 +57,40 @@ fn find(file: cli.File, event: Words, options: Dating) -> u8 {
   world = load(file)
   book = Almanac(world, options.calendar)
   name = event.join(" ")
-  clauses = event_or_condition(world, name)
-  if book.warning(name, clauses) is some(warning) {
+  timing = event_or_condition(world, name)
+  if book.warning(name, timing) is some(warning) {
     io.print_error(warning)
     return 1
   }
 
-  io.with_stdout(add => book.list(all_of(clauses), line => add(line)))
+  io.with_stdout(add => book.list(timing.condition(), line => add(line)))
   0
 }
 
 spec fn is_warning(text: [u8], book: Almanac, event: Event) -> Bool {
-  book.warning(event.title, event.clauses) is some(warning) and text.ends_with(warning)
+  book.warning(event.title, event.timing) is some(warning) and text.ends_with(warning)
 }
 
 // Warns about each event that never occurs during the campaign, and returns how many there are.
 fn warn(book: Almanac, file: cli.File) -> Int {
   claim every _, event in book.world.events {
-    if book.misses(event.clauses) {
+    if book.misses(event.timing) {
       any io.print_error(text) returned _ { is_warning(text, book, event) }
     }
   }
 
   claim before io.print_error(text) {
     any _, event in book.world.events {
-      book.misses(event.clauses) and is_warning(text, book, event)
+      book.misses(event.timing) and is_warning(text, book, event)
     }
   }
 
   claim result >= 0
-    and (result > 0) == any _, event in book.world.events { book.misses(event.clauses) }
+    and (result > 0) == any _, event in book.world.events { book.misses(event.timing) }
 
   var count = 0
   for _, event in book.world.events {
-    warning = book.warning(event.title, event.clauses) else continue
+    warning = book.warning(event.title, event.timing) else continue
     io.print_error("{file.text()}:{event.line}: {warning}")
     count += 1
   }

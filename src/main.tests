@@ -438,3 +438,64 @@ test "a monthday is refused if no month is ever that long" with scenarios {
     expect run_command("check war.txt") == refused("war.txt:12: {reason}")
   })
 }
+
+// The campaign is days 0 to 41, and its turns begin on days 0, 5, 14, 19, 28 and 33. The Fair is on
+// days 3 to 5, 15 to 17, 27 to 29 and 39 to 41.
+const fair_war = """
+  calendar Vale
+    week Workday, Marketday, Restday
+    month Frost 10 days
+    festival Lamps
+    month Sun 10 days
+
+  cycle Fair every 12 days for 3 days from day 3
+
+  campaign War
+    start day 0
+    turns 6 of 5, 9 days
+  """
+
+// The events begin on line 13.
+fn write_story(events: Str) { write_file("war.txt", "{fair_war}\n\n{events}\n") }
+
+test "at most keeps the first occurrences, each of them whole" with scenarios {
+  with_tool(() => {
+    write_story("event Fair Days\n  at most 2 times\n  when Fair")
+    expect run_command("find war.txt Fair Days") == printed("""
+      Turn 1: Workday, 4 Frost 1 (3 days, into turn 2)
+      Turn 3: Restday, 5 Sun 1 (3 days)
+      """)
+    expect run_command("date war.txt day 17").stdout.ends_with("  Event  Fair Days\n")
+    expect run_command("date war.txt day 27").stdout.ends_with("  Fair  today\n")
+  })
+}
+
+test "date doesn't show a story's event outside the campaign" with scenarios {
+  with_tool(() => {
+    write_story("event Crowning\n  when Fair\n  at most 1 time\n\nevent Fair Days\n  when Fair")
+    expect run_command("date war.txt day -8") == printed("""
+      Day -8, before the campaign
+        Vale   Marketday, 3 Sun 0
+        Fair   today
+        Event  Fair Days
+      """)
+
+    write_story("event Peace\n  when not on day 9\n  at most 9 times")
+    expect [-1, 0, 41, 42].map(
+      day => run_command("date war.txt day {day}").stdout.contains("Peace")
+    ) == [false, true, true, false]
+  })
+}
+
+test "at most doesn't change a warning" with scenarios {
+  event = "event Doom\n  when {each("on day 42", "Fair and not Fair")}"
+  command = each("check war.txt", "almanac war.txt", "find war.txt Doom")
+  with_tool(() => {
+    write_story(event)
+    plain = run_command(command)
+    expect plain.stderr.contains("warning: \"Doom\" never occurs")
+
+    write_story("{event}\n  at most 1 time")
+    expect run_command(command) == plain
+  })
+}

@@ -40,9 +40,14 @@ pub fn Line.read<T>(self, reader: fn(edit Tokens) -> T fails Problem) -> T {
   }
 }
 
+// A keyword of two words is known by its first, and the line's reader has to take the second.
+fn Line.is_any_of(self, keywords: [Str]) -> Bool {
+  keywords.any(keyword => keyword.cut(' ').0 == @keyword)
+}
+
 // Fails if the body has a line with any other keyword.
 pub fn Block.allow(self, keywords: [Str]) {
-  stray = @body.first_where(line => not keywords.has(line.keyword)) else return
+  stray = @body.first_where(line => not line.is_any_of(keywords)) else return
   if keywords.is_empty() {
     fail stray.problem("nothing can be indented below \"{@head.keyword}\"")
   }
@@ -51,7 +56,7 @@ pub fn Block.allow(self, keywords: [Str]) {
 }
 
 pub fn Block.lines(self, keyword: Str) -> List<Line> {
-  @body.filter(line => line.keyword == keyword)
+  @body.filter(line => line.is_any_of([keyword]))
 }
 
 // Returns the line with this keyword, and fails if there are two.

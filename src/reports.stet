@@ -1,6 +1,5 @@
 // What the date command prints.
 import unicode
-import ./condition { all_hold, all_of }
 import ./days { Day }
 import ./kingdom { Kingdom }
 import ./world { World }
@@ -19,16 +18,16 @@ pub fn day_report(world: World, day: Day) -> Text {
   "Day {day}{place_in_campaign(world, day)}\n{indented_table(rows)}"
 }
 
-// The titles of the events whose conditions hold on a day, in the campaign or not.
+// The titles of the events that hold on a day, in the campaign or not.
 fn events_on(world: World, day: Day) -> List<Text> {
   claim every title: Text {
     result.has(title)
-      == any _, event in world.events { event.title == title and all_hold(event.clauses, day) }
+      == any _, event in world.events { event.title == title and event.timing.holds(day) }
   }
 
   var titles = List<Text>()
   for _, event in world.events {
-    if all_of(event.clauses).stretch(day).holds { titles.push(event.title) }
+    if event.timing.condition().stretch(day).holds { titles.push(event.title) }
   }
 
   titles

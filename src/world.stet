@@ -1,16 +1,16 @@
 // All that a campaign file defines.
 import ./beat { Beat }
-import ./condition { Clause }
 import ./days { Day, last_day }
 import ./kingdom { Kingdom, read_date }
 import ./moon { Moon }
+import ./story { Timing }
 import ./tokens { Tokens, name_key, problem }
 import ./turns { Turns }
 
 // Something other than a moon that comes round every so many days, such as a fair or a comet.
 pub data Cycle { name: Text, beat: Beat }
 
-pub data Event { title: Text, line: Int, clauses: List<Clause> }
+pub data Event { title: Text, line: Int, timing: Timing }
 pub data Campaign { title: Text, turns: Turns }
 
 // Each map's key is the `name_key` of a name.

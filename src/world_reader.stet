@@ -5,6 +5,8 @@ import ./days { Day, last_day }
 import ./kingdom_reader { read_kingdom }
 import ./moon { Moon, Period, Phase }
 import ./outline { Block }
+import ./story { Timing }
+import ./story_reader { read_story }
 import ./tokens { Tokens, name_key, problem }
 import ./turns { Count, Endless, Turns, max_campaign_days }
 import ./world { Campaign, Cycle, Event, World }
@@ -127,7 +129,7 @@ fn read_lengths(edit words: Tokens) -> List<Count> {
 }
 
 fn add_event(edit world: World, block: Block) {
-  block.allow(["when"])
+  block.allow(["when", "at most"])
   title = read_title(block)
   key = name_key(title)
   if world.events.get(key) is some(other) {
@@ -139,9 +141,10 @@ fn add_event(edit world: World, block: Block) {
     clauses.append(line.read((edit words) => read_clauses(edit words, world)))
   }
 
+  story = read_story(world, block, all_of(clauses))
   if clauses.is_empty() { fail block.missing("when") }
 
-  world.events[key] = Event { title, line: block.head.number, clauses }
+  world.events[key] = Event { title, line: block.head.number, timing: Timing { clauses, story } }
 }
 
 fn read_title(block: Block) -> Text {

@@ -1,0 +1,38 @@
+// Events whose days depend on what else happens in the campaign. They're worked out as the file is
+// read, and from then on are a condition like any other.
+import ./condition { Clause, Condition, all_hold, all_of }
+import ./days { Day }
+import ./runs { Runs }
+import ./turns { Count, Turns }
+
+// When an event holds. `clauses` are from its "when" lines, and it has a story if it has any other.
+pub data Timing { clauses: List<Clause>, story: Story? = none }
+
+// `days` are all that the event holds on, and `limit` is from its "at most" line.
+pub data Story { days: Frozen<Runs>, limit: Count? }
+
+pub spec fn Timing.holds(self, day: Day) -> Bool {
+  if @story is some(story) { story.days.has(day) } else { all_hold(@clauses, day) }
+}
+
+pub fn Timing.condition(self) -> Condition {
+  claim every day: Day { result.holds(day) == @holds(day) }
+
+  if @story is some(story) { :fact(:listed(story.days)) } else { all_of(@clauses) }
+}
+
+pub fn Story.new(when: Condition, limit: Count?, turns: Turns) -> Story {
+  Story { days: Frozen.of(first_runs(when, limit, turns)), limit }
+}
+
+// The campaign's occurrences of a condition, up to the limit if there is one.
+fn first_runs(event: Condition, limit: Count?, turns: Turns) -> Runs {
+  last = turns.last_day()
+  var found = Runs(), next = turns.first_day()
+  while found.all.size != limit and event.find(true, next, last) is some(first) {
+    next = event.find(false, first, last) else last + 1
+    found.add(first, next - 1)
+  }
+
+  found
+}

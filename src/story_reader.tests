@@ -1,0 +1,38 @@
+import ./outline { LineProblem }
+import ./world_reader { read_world }
+
+const campaign = "campaign C\n start day 0\n turns 3 of 10 days"
+
+// The event's own lines begin on line 7.
+fn read_event(lines: Str) -> World {
+  read_world("{campaign}\nevent Bell\n when on day 1\nevent Echo\n {lines}")
+}
+
+test "a mistake in a limit is reported with its line" {
+  range = "expected a number of times from 1 to 10,000,000"
+  (lines, line, message) = each(
+    ("at most 0 times", 7, "{range}, but found \"0\""),
+    ("at most 10000001 times", 7, "{range}, but found \"10000001\""),
+    ("at most 1,000 times", 7, "expected \"times\", but found \",\""),
+    ("at most 2", 7, "expected \"times\", but found nothing more"),
+    ("at least 2 times", 7, "expected \"most\", but found \"least\""),
+    ("at most 1 time\n at most 1 time", 8, "this is a second \"at most\" line"),
+    ("at most 1 time", 6, "this event needs an indented \"when\" line"),
+  )
+  expect read_event(lines) fails LineProblem { line, message }
+}
+
+test "a limit may be at either end of its range, with either form of its unit" {
+  limit = each(1, 10_000_000)
+  world = read_event("when on day 2\n at most {limit} {each("time", "times")}")
+  expect world.events["echo"].timing.story?.limit == limit
+}
+
+test "a story's lines need the campaign above them" {
+  line = each("at most 1 time", "at most 2 times")
+  events = "event Bell\n when on day 1\nevent Echo\n when on day 2\n {line}"
+  expect read_world("{events}\n{each("", campaign)}") fails LineProblem {
+    line: 5,
+    message: "this line needs the campaign to be defined above the event",
+  }
+}

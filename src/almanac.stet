@@ -231,7 +231,12 @@ fn Almanac.why_missed(self, event: Timing) -> Text? {
   story = event.story else return @why_never_met(event.clauses)
   if not story.days.all.is_empty() { return none }
 
-  @why_never_met(event.clauses) else panic("a limit keeps the first occurrence")
+  leader = story.leader else {
+    return @why_never_met(event.clauses) else panic("a limit keeps the first occurrence")
+  }
+
+  cause = if leader.days.all.is_empty() { "never occurs" } else { "does occur, but no day fits" }
+  "It {leader.link.direction.name} \"{leader.title}\", which {cause}."
 }
 
 fn Almanac.why_never_met(self, clauses: [Clause]) -> Text? {

@@ -499,3 +499,71 @@ test "at most doesn't change a warning" with scenarios {
     expect run_command(command) == plain
   })
 }
+
+const salt_fair = "event Fair of Salt and Wool\n  when Fair\n"
+
+test "an event follows each occurrence of its leader on the nearest day that fits" with scenarios {
+  with_tool(() => {
+    write_story("{salt_fair}event Riot\n  follows fair of  salt and wool\n  when Restday in Vale")
+    expect run_command("find war.txt Riot") == printed("""
+      Turn 2: Restday, 9 Frost 1
+      Turn 3: Restday, 8 Sun 1
+      Turn 5: Restday, 10 Frost 2
+      """)
+  })
+}
+
+test "a day that's picked twice is one occurrence, and only kept ones are followed" with scenarios {
+  with_tool(() => {
+    write_story("""
+      event Bell
+        when on day 1 or on day 3 or on day 20 or on day 30
+      event Echo
+        follows Bell
+        when after day 4
+        at most 2 times
+      event Silence
+        follows Echo
+      """)
+    expect run_command("find war.txt Silence")
+      == printed("Turn 2: Workday, 7 Frost 1\nTurn 4: Workday, 2 Frost 2")
+  })
+}
+
+test "a warning says whether the leader occurs" with scenarios {
+  with_tool(() => {
+    write_story("""
+      event Last Day
+        when after day 40
+      event Ashes
+        follows last day
+      event Dust
+        follows Ashes
+        at most 1 time
+      """)
+    ashes = """
+      warning: "Ashes" never occurs during the campaign
+        It follows "Last Day", which does occur, but no day fits.
+
+      """
+    dust = """
+      warning: "Dust" never occurs during the campaign
+        It follows "Ashes", which never occurs.
+
+      """
+    expect run_command("find war.txt Ashes") == CommandResult { exit_code: 1, stderr: ashes }
+    for (command, exit_code) in [("check", 1), ("almanac", 0)] {
+      warned = run_command("{command} war.txt")
+      expect warned.exit_code == exit_code
+      expect warned.stderr == "war.txt:15: {ashes}war.txt:17: {dust}"
+    }
+  })
+}
+
+test "a leader has to be above its event" with scenarios {
+  with_tool(() => {
+    write_story("event Riot\n  follows Famine\n\nevent Famine\n  when Frost in Vale")
+    expect run_command("check war.txt")
+      == refused("war.txt:14: no event above has the title \"Famine\"")
+  })
+}

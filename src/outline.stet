@@ -40,6 +40,12 @@ pub fn Line.read<T>(self, reader: fn(edit Tokens) -> T fails Problem) -> T {
   }
 }
 
+// All that follows the keyword, which can't be nothing.
+pub fn Line.title(self) -> Text {
+  @read((edit words) => words.skip_rest("a title"))
+  @rest
+}
+
 // A keyword of two words is known by its first, and the line's reader has to take the second.
 fn Line.is_any_of(self, keywords: [Str]) -> Bool {
   keywords.any(keyword => keyword.cut(' ').0 == @keyword)

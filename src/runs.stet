@@ -29,6 +29,13 @@ pub fn Runs.add(edit self, first: Day, last: Day) {
   }
 }
 
+// Keeps just the first `count` runs.
+pub fn Runs.truncate(edit self, count: Size) {
+  claim @all == (old @all).first_items(count)
+
+  @all.truncate(count)
+}
+
 // Whether it has a day, and the first later day of which that isn't so.
 pub fn Runs.stretch(self, day: Day) -> (Bool, Int) {
   claim result.1 > day

@@ -2,6 +2,7 @@
 // read, and from then on are a condition like any other.
 import ./condition { Clause, Condition, all_hold, all_of }
 import ./days { Day }
+import ./link { Link }
 import ./runs { Runs }
 import ./turns { Count, Turns }
 
@@ -9,7 +10,10 @@ import ./turns { Count, Turns }
 pub data Timing { clauses: List<Clause>, story: Story? = none }
 
 // `days` are all that the event holds on, and `limit` is from its "at most" line.
-pub data Story { days: Frozen<Runs>, limit: Count? }
+pub data Story { days: Frozen<Runs>, limit: Count?, leader: Leader? = none }
+
+// The event that another follows or foretells, and its occurrences in the campaign.
+pub data Leader { title: Text, days: Frozen<Runs>, link: Link }
 
 pub spec fn Timing.holds(self, day: Day) -> Bool {
   if @story is some(story) { story.days.has(day) } else { all_hold(@clauses, day) }
@@ -21,8 +25,19 @@ pub fn Timing.condition(self) -> Condition {
   if @story is some(story) { :fact(:listed(story.days)) } else { all_of(@clauses) }
 }
 
-pub fn Story.new(when: Condition, limit: Count?, turns: Turns) -> Story {
-  Story { days: Frozen.of(first_runs(when, limit, turns)), limit }
+// The event's occurrences in the campaign.
+pub fn Timing.runs(self, turns: Turns) -> Frozen<Runs> {
+  if @story is some(story) { return story.days }
+
+  Frozen.of(first_runs(all_of(@clauses), none, turns))
+}
+
+pub fn Story.new(when: Condition, take leader: Leader?, limit: Count?, turns: Turns) -> Story {
+  lead = leader else return Story { days: Frozen.of(first_runs(when, limit, turns)), limit }
+  var days = lead.link.picked_days(lead.days, when, turns)
+  if limit is some(count) { days.truncate(count) }
+
+  Story { days: Frozen.of(days), limit, leader }
 }
 
 // The campaign's occurrences of a condition, up to the limit if there is one.

@@ -1,21 +1,42 @@
 // Reads the lines that make an event part of a story.
 import ./condition { Condition }
+import ./link { Direction, Link }
 import ./outline { Block, Line }
-import ./story { Story }
-import ./tokens { Tokens }
-import ./turns { Count, max_campaign_days }
+import ./runs { Runs }
+import ./story { Leader, Story }
+import ./tokens { Tokens, name_key }
+import ./turns { Count, Turns, max_campaign_days }
 import ./world { World }
 
+// The occurrences of each leader so far, by its key, so that they're found only once however many
+// events share it.
+pub type Leaders = Map<Text, Frozen<Runs>>
+
 // Returns none for an event that has only "when" lines.
-pub fn read_story(world: World, block: Block, when: Condition) -> Story? {
+pub fn read_story(world: World, block: Block, when: Condition, edit leaders: Leaders) -> Story? {
   first = try block.body.first_where(line => line.keyword != "when")
   campaign = world.campaign
     else fail first.problem("this line needs the campaign to be defined above the event")
 
+  leader = read_leader(world, block, campaign.turns, edit leaders)
   var limit: Count? = none
   if block.single("at most") is some(line) { limit = line.read(read_limit) }
 
-  Story(when, limit, campaign.turns)
+  Story(when, leader, limit, campaign.turns)
+}
+
+// "follows Blood Market"
+fn read_leader(world: World, block: Block, turns: Turns, edit leaders: Leaders) -> Leader? {
+  lines = block.body.filter(line => Direction.from_name(line.keyword) is not none)
+  if lines.get(1) is some(second) { fail second.problem("this event already has a leader") }
+
+  line = try lines.first()
+  direction = Direction.from_name(line.keyword) else panic("the line was chosen by its keyword")
+  title = line.title()
+  key = name_key(title)
+  event = world.events.get(key) else fail line.problem("no event above has the title \"{title}\"")
+  days = leaders.get_or_insert_by(key, () => event.timing.runs(turns))
+  Leader { title: event.title, days, link: Link { direction } }
 }
 
 // "most 2 times", since the line's keyword is "at".

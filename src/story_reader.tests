@@ -29,10 +29,26 @@ test "a limit may be at either end of its range, with either form of its unit" {
 }
 
 test "a story's lines need the campaign above them" {
-  line = each("at most 1 time", "at most 2 times")
+  line = each("at most 1 time", "follows Bell")
   events = "event Bell\n when on day 1\nevent Echo\n when on day 2\n {line}"
   expect read_world("{events}\n{each("", campaign)}") fails LineProblem {
     line: 5,
     message: "this line needs the campaign to be defined above the event",
   }
+}
+
+test "a mistake in a leader is reported with its line" {
+  (lines, line, message) = each(
+    ("follows", 7, "expected a title, but found nothing more"),
+    ("follows Echo", 7, "no event above has the title \"Echo\""),
+    ("follows on day 1", 7, "no event above has the title \"on day 1\""),
+    ("follows Bell\n when on day 2\n follows Bell", 9, "this event already has a leader"),
+  )
+  expect read_event(lines) fails LineProblem { line, message }
+}
+
+test "a leader may have any title, and may be above the campaign" {
+  title = "The 1,001 Nights (and a day)"
+  world = read_world("event {title}\n when on day 4\n{campaign}\nevent E\n follows {title} # 2")
+  expect world.events["e"].timing.condition().find(true, 0, 29) == 5
 }

@@ -6,7 +6,7 @@ import ./kingdom_reader { read_kingdom }
 import ./moon { Moon, Period, Phase }
 import ./outline { Block }
 import ./story { Timing }
-import ./story_reader { read_story }
+import ./story_reader { Leaders, read_story }
 import ./tokens { Tokens, name_key, problem }
 import ./turns { Count, Endless, Turns, max_campaign_days }
 import ./world { Campaign, Cycle, Event, World }
@@ -17,14 +17,14 @@ pub fn read_world(text: Str) -> World {
     every _, realm in result.kingdoms { realm.is_well_named() }
   }
 
-  var world = World {}
+  var world = World {}, leaders: Leaders = Map()
   for block in outline.blocks(text) {
     match block.head.keyword {
       "calendar" => add_kingdom(edit world, block)
       "moon" => add_moon(edit world, block)
       "cycle" => add_cycle(edit world, block)
       "campaign" => add_campaign(edit world, block)
-      "event" => add_event(edit world, block)
+      "event" => add_event(edit world, block, edit leaders)
       else => fail block.head.problem(
         "expected calendar, moon, cycle, campaign or event, but found \"{block.head.keyword}\""
       )
@@ -92,7 +92,7 @@ fn add_campaign(edit world: World, block: Block) {
   block.allow(["start", "turns"])
   if world.campaign is not none { fail block.head.problem("this is a second campaign") }
 
-  title = read_title(block)
+  title = block.head.title()
   first = block.required("start").read((edit words) => world.read_day(edit words))
   made = block.required("turns").read((edit words) => read_turns(edit words, world, first))
   world.campaign = Campaign { title, turns: made }
@@ -128,9 +128,9 @@ fn read_lengths(edit words: Tokens) -> List<Count> {
   lengths
 }
 
-fn add_event(edit world: World, block: Block) {
-  block.allow(["when", "at most"])
-  title = read_title(block)
+fn add_event(edit world: World, block: Block, edit leaders: Leaders) {
+  block.allow(["when", "follows", "at most"])
+  title = block.head.title()
   key = name_key(title)
   if world.events.get(key) is some(other) {
     fail block.head.problem("the event on line {other.line} has the same title")
@@ -141,15 +141,10 @@ fn add_event(edit world: World, block: Block) {
     clauses.append(line.read((edit words) => read_clauses(edit words, world)))
   }
 
-  story = read_story(world, block, all_of(clauses))
-  if clauses.is_empty() { fail block.missing("when") }
+  story = read_story(world, block, all_of(clauses), edit leaders)
+  if clauses.is_empty() and story?.leader is none { fail block.missing("when") }
 
   world.events[key] = Event { title, line: block.head.number, timing: Timing { clauses, story } }
-}
-
-fn read_title(block: Block) -> Text {
-  block.head.read((edit words) => words.skip_rest("a title"))
-  block.head.rest
 }
 
 fn read_unused_name(edit words: Tokens, world: World) -> Text {

@@ -1,0 +1,29 @@
+import ./beat
+import ./runs { Runs }
+
+type Near = Int where 0 <= it <= 24
+
+test "each search matches a look at every day, whatever came before it" (
+  matches: [Bool; 24],
+  ranges: List<(Near, Near)>,
+) {
+  var marked = Runs()
+  for day, is_match in matches {
+    if is_match { marked.add(day, day) }
+  }
+
+  when = Condition.fact(:listed(Frozen.of(marked)))
+  var nearest = Nearest(when)
+  for (first, end) in ranges {
+    days = List.filled_by(24, day => day).filter(day => first <= day < end and matches[day])
+    expect nearest.earliest(first, end) == days.first()
+  }
+}
+
+// This runs out of time if each search starts afresh.
+test "days that were ruled out aren't searched again" {
+  even = Condition.fact(:beat(beat.every_so_often(2, 1, first: 0)))
+  never_met = Condition.all([even, :opposite(even)])
+  var nearest = Nearest(never_met)
+  for day in 0..50_000 { expect nearest.earliest(day, day + 50_000) is none }
+}

@@ -102,6 +102,43 @@ pub fn Condition.find(self, wanted: Bool, first: Day, last: Day) -> Day? {
   none
 }
 
+// Returns the last matching day from `first` until just before `end`. Cycles only look forward, so
+// this looks through ever longer spans back from the end, and never much further than it has to.
+pub fn Condition.find_last(self, first: Day, end: Day) -> Day? {
+  claim if result is some(found) { first <= found < end and @holds(found) }
+  claim every day: Day {
+    if (result else first - 1) < day < end { not @holds(day) }
+  }
+
+  var searched_from = end
+  while searched_from > first {
+    invariant searched_from <= end and @stays(false, searched_from, end)
+
+    start = max(first, searched_from - (end - searched_from) - 1)
+    if @walk_to_last(start, searched_from) is some(found) { return found }
+    searched_from = start
+  }
+
+  none
+}
+
+fn Condition.walk_to_last(self, first: Day, end: Day) -> Day? {
+  claim if result is some(found) { first <= found < end and @holds(found) }
+  claim @stays(false, (result else first - 1) + 1, end)
+
+  var latest: Day? = none, next: Int = first
+  while next < end {
+    invariant first <= next and @stays(false, (latest else first - 1) + 1, min(next, end))
+    invariant if latest is some(day) { first <= day < end and @holds(day) }
+
+    found = @stretch(next)
+    next = found.until
+    if found.holds { latest = min(next, end) - 1 }
+  }
+
+  latest
+}
+
 // Returns the first day after `day`, and up to `last`, on which a run of matching days begins.
 pub fn Condition.next_run(self, day: Day, last: Day) -> Day? {
   claim if result is some(found) { day < found <= last and @begins_run(found) }

@@ -65,12 +65,22 @@ test "leaping finds the same days as trying each one" (
     expect condition.find(wanted, first, answers.size - 1)
       == answers[first..].find(wanted).map(at => first + at)
   }
+
+  for end in 0..=answers.size {
+    expect condition.find_last(0, end) == answers[..end].find_last_where(holds => holds)
+  }
 }
 
 test "three long cycles are combined without trying each day" {
   beats = [997, 991, 983].map(period => beat.every_so_often(period, 1, first: 0))
   condition = Condition.all(beats.map(each => Condition.fact(:beat(each))))
   expect condition.find(true, 1, last_day) == 997 * 991 * 983
+}
+
+// This runs out of time if all the days are searched.
+test "the last matching day is found from the end" {
+  even = Condition.fact(:beat(beat.every_so_often(2, 1, first: 0)))
+  expect even.find_last(-last_day, last_day) == last_day - 2
 }
 
 test "a condition repeats after its period" (months: Sketches, drawn: Drawn) {

@@ -6,7 +6,7 @@ import ./runs { Runs }
 import ./turns { Turns }
 
 // Each case's name is its keyword in the file.
-pub type Direction = | follows
+pub type Direction = follows | foretells
 
 pub data Link { direction: Direction }
 
@@ -14,8 +14,12 @@ pub data Link { direction: Direction }
 pub fn Link.picked_days(self, leader: Runs, when: Condition, turns: Turns) -> Runs {
   var picked = Runs(), nearest = Nearest(when)
   for found in leader.all {
-    day = nearest.earliest(found.last + 1, turns.last_day() + 1) else continue
-    picked.add(day, day)
+    pick = match @direction {
+      :follows => nearest.earliest(found.last + 1, turns.last_day() + 1)
+      :foretells => nearest.latest(turns.first_day(), found.first)
+    }
+
+    if pick is some(day) { picked.add(day, day) }
   }
 
   picked

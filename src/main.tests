@@ -567,3 +567,30 @@ test "a leader has to be above its event" with scenarios {
       == refused("war.txt:14: no event above has the title \"Famine\"")
   })
 }
+
+test "an event foretells each occurrence of its leader on the nearest day that fits"
+    with scenarios {
+  with_tool(() => {
+    write_story("{salt_fair}event Crows\n  foretells Fair of Salt and Wool\n  when Frost in Vale")
+    expect run_command("find war.txt Crows") == printed("""
+      Turn 1: Restday, 3 Frost 1
+      Turn 2: Workday, 10 Frost 1
+      Turn 4: Marketday, 6 Frost 2
+      Turn 5: Restday, 10 Frost 2
+      """)
+  })
+}
+
+test "nothing foretells what's under way when the campaign starts" with scenarios {
+  with_tool(() => {
+    write_story("event Dawn\n  when before day 9\nevent Dread\n  foretells Dawn")
+    expect run_command("find war.txt Dread") == CommandResult {
+      exit_code: 1,
+      stderr: """
+        warning: "Dread" never occurs during the campaign
+          It foretells "Dawn", which does occur, but no day fits.
+
+        """,
+    }
+  })
+}

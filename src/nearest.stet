@@ -32,3 +32,22 @@ pub fn Nearest.earliest(edit self, first: Day, end: Day) -> Day? {
   @end = found else end
   found
 }
+
+// Returns the last matching day from `first` until just before `end`.
+pub fn Nearest.latest(edit self, first: Day, end: Day) -> Day? {
+  claim identical(@when, old @when)
+  claim if result is some(found) { first <= found < end and @when.holds(found) }
+  claim every day: Day {
+    if (result else first - 1) < day < end { not @when.holds(day) }
+  }
+
+  found = if first <= @end <= end {
+    @when.find_last(@end, end) else @when.find_last(first, min(@first, @end))
+  } else {
+    @when.find_last(first, end)
+  }
+
+  @first = if found is some(day) { day + 1 } else { first }
+  @end = end
+  found
+}

@@ -25,7 +25,7 @@ pub fn read_story(world: World, block: Block, when: Condition, edit leaders: Lea
   Story(when, leader, limit, campaign.turns)
 }
 
-// "follows Blood Market"
+// "follows Blood Market", or "foretells Blood Market".
 fn read_leader(world: World, block: Block, turns: Turns, edit leaders: Leaders) -> Leader? {
   lines = block.body.filter(line => Direction.from_name(line.keyword) is not none)
   if lines.get(1) is some(second) { fail second.problem("this event already has a leader") }

@@ -29,7 +29,7 @@ test "a limit may be at either end of its range, with either form of its unit" {
 }
 
 test "a story's lines need the campaign above them" {
-  line = each("at most 1 time", "follows Bell")
+  line = each("at most 1 time", "follows Bell", "foretells Bell")
   events = "event Bell\n when on day 1\nevent Echo\n when on day 2\n {line}"
   expect read_world("{events}\n{each("", campaign)}") fails LineProblem {
     line: 5,
@@ -43,6 +43,7 @@ test "a mistake in a leader is reported with its line" {
     ("follows Echo", 7, "no event above has the title \"Echo\""),
     ("follows on day 1", 7, "no event above has the title \"on day 1\""),
     ("follows Bell\n when on day 2\n follows Bell", 9, "this event already has a leader"),
+    ("foretells Bell\n follows Bell", 8, "this event already has a leader"),
   )
   expect read_event(lines) fails LineProblem { line, message }
 }

@@ -594,3 +594,147 @@ test "nothing foretells what's under way when the campaign starts" with scenario
     }
   })
 }
+
+test "a gap in days includes both its ends" with scenarios {
+  lines = "foretells Fair of Salt and Wool\n  gap 3 to 4 days\n  when Marketday in Vale"
+  with_tool(() => {
+    write_story("{salt_fair}event Red Sky\n  {lines}")
+    expect run_command("find war.txt 'Red Sky'") == printed("""
+      Turn 2: Marketday, 1 Sun 1
+      Turn 4: Marketday, 3 Frost 2
+      Turn 6: Marketday, 5 Sun 2
+      """)
+  })
+}
+
+test "a gap of one turn picks the next turn's first day, or the last's last" with scenarios {
+  with_tool(() => {
+    write_story("""
+      {salt_fair}
+      event Crows
+        foretells Fair of Salt and Wool
+        gap 1 turn
+
+      event Tax
+        gap 1 turn
+        follows Fair of Salt and Wool
+      """)
+    expect run_command("almanac war.txt") == printed("""
+      War
+
+      Turn 1 (5 days)
+        Vale  Workday, 1 Frost 1 to Marketday, 5 Frost 1
+        * Fair of Salt and Wool: Workday, 4 Frost 1 (3 days, into turn 2)
+
+      Turn 2 (9 days)
+        Vale  Restday, 6 Frost 1 to Workday, 3 Sun 1
+        * Crows: Workday, 3 Sun 1
+
+      Turn 3 (5 days)
+        Vale  Marketday, 4 Sun 1 to Restday, 8 Sun 1
+        * Tax: Marketday, 4 Sun 1
+        * Fair of Salt and Wool: Restday, 5 Sun 1 (3 days)
+        * Crows: Restday, 8 Sun 1
+
+      Turn 4 (9 days)
+        Vale  Workday, 9 Sun 1 to Restday, 7 Frost 2
+        * Tax: Workday, 9 Sun 1
+        * Fair of Salt and Wool: Restday, 7 Frost 2 (3 days, into turn 5)
+
+      Turn 5 (5 days)
+        Vale  Workday, 8 Frost 2 to Workday, 1 Sun 2
+        * Crows: Workday, 1 Sun 2
+
+      Turn 6 (9 days)
+        Vale  Marketday, 2 Sun 2 to Workday, 10 Sun 2
+        * Tax: Marketday, 2 Sun 2
+        * Fair of Salt and Wool: Marketday, 8 Sun 2 (3 days)
+      """)
+  })
+}
+
+test "check counts the events of a chain" with scenarios {
+  with_tool(() => {
+    write_story("""
+      event Fair Days
+        when Fair
+        at most 2 times
+      event Debt
+        follows Fair Days
+        gap 2 days
+      event Trial
+        follows Debt
+        when Lamps in Vale
+      event Market
+        when Marketday in Vale
+      event Toll
+        follows Market
+        when Fair
+        at most 3 times
+      """)
+    expect run_command("check war.txt") == printed("""
+      War (6 turns, 42 days)
+        Fair Days  2 times, from turn 1 to turn 3
+        Debt       2 times, from turn 2 to turn 4
+        Trial      2 times, from turn 2 to turn 5
+        Market     13 times, from turn 1 to turn 6
+        Toll       3 times, from turn 1 to turn 3
+      """)
+  })
+}
+
+test "picked days in a row count once toward a limit" with scenarios {
+  with_tool(() => {
+    write_story("""
+      event Bell
+        when on day 1 or on day 3 or on day 20 or on day 30
+      event Echo
+        at most 2 times
+        when after day 3
+        follows Bell
+        gap 2 to 9 days
+      """)
+    expect run_command("find war.txt Echo") == printed("""
+      Turn 1: Marketday, 5 Frost 1 (2 days, into turn 2)
+      Turn 4: Workday, 2 Frost 2
+      """)
+  })
+}
+
+test "neither a picked day nor a leader's occurrence is outside the campaign" with scenarios {
+  with_tool(() => {
+    write_story("""
+      event Lamplight
+        when Lamps in Vale
+      event Ashes
+        follows Lamplight
+        gap 32 to 40 days
+      event Doom
+        when on day 42
+      event Dread
+        foretells Doom
+        gap 3 days
+      """)
+    expect run_command("check war.txt") == CommandResult {
+      exit_code: 1,
+      stdout: """
+        War (6 turns, 42 days)
+          Lamplight  2 times, from turn 2 to turn 5
+          Ashes      never
+          Doom       never
+          Dread      never
+
+        """,
+      stderr: """
+        war.txt:15: warning: "Ashes" never occurs during the campaign
+          It follows "Lamplight", which does occur, but no day fits.
+        war.txt:18: warning: "Doom" never occurs during the campaign
+          This never holds in that time: on day 42
+          It next occurs 1 day after the campaign, on Marketday, 1 Frost 3.
+        war.txt:20: warning: "Dread" never occurs during the campaign
+          It foretells "Doom", which never occurs.
+
+        """,
+    }
+  })
+}

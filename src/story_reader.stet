@@ -1,10 +1,10 @@
 // Reads the lines that make an event part of a story.
 import ./condition { Condition }
-import ./link { Direction, Link }
+import ./link { Direction, Gap, Link, Unit, any_gap }
 import ./outline { Block, Line }
 import ./runs { Runs }
 import ./story { Leader, Story }
-import ./tokens { Tokens, name_key }
+import ./tokens { Tokens, name_key, problem }
 import ./turns { Count, Turns, max_campaign_days }
 import ./world { World }
 
@@ -30,13 +30,36 @@ fn read_leader(world: World, block: Block, turns: Turns, edit leaders: Leaders) 
   lines = block.body.filter(line => Direction.from_name(line.keyword) is not none)
   if lines.get(1) is some(second) { fail second.problem("this event already has a leader") }
 
-  line = try lines.first()
+  gap_line = block.single("gap")
+  line = lines.first() else {
+    stray = try gap_line
+    fail stray.problem("a gap needs a \"follows\" or \"foretells\" line")
+  }
+
   direction = Direction.from_name(line.keyword) else panic("the line was chosen by its keyword")
   title = line.title()
   key = name_key(title)
   event = world.events.get(key) else fail line.problem("no event above has the title \"{title}\"")
+  gap = if gap_line is some(given) { given.read(read_gap) } else { any_gap }
   days = leaders.get_or_insert_by(key, () => event.timing.runs(turns))
-  Leader { title: event.title, days, link: Link { direction } }
+  Leader { title: event.title, days, link: Link { direction, gap } }
+}
+
+// "3 days", or "1 to 3 turns".
+fn read_gap(edit words: Tokens) -> Gap {
+  least = words.number("a gap", 1, max_campaign_days)
+  most = if words.eat("to") { words.number("a gap", 1, max_campaign_days) } else { least }
+  if least > most { fail problem("a gap's smaller number has to come first") }
+
+  unit: Unit = if words.eat("day") or words.eat("days") {
+    :days
+  } else if words.eat("turn") or words.eat("turns") {
+    :turns
+  } else {
+    fail words.unexpected("\"days\" or \"turns\"")
+  }
+
+  Gap { least, most, unit }
 }
 
 // "most 2 times", since the line's keyword is "at".

@@ -29,7 +29,7 @@ test "a limit may be at either end of its range, with either form of its unit" {
 }
 
 test "a story's lines need the campaign above them" {
-  line = each("at most 1 time", "follows Bell", "foretells Bell")
+  line = each("at most 1 time", "follows Bell", "foretells Bell", "gap 1 day")
   events = "event Bell\n when on day 1\nevent Echo\n when on day 2\n {line}"
   expect read_world("{events}\n{each("", campaign)}") fails LineProblem {
     line: 5,
@@ -52,4 +52,43 @@ test "a leader may have any title, and may be above the campaign" {
   title = "The 1,001 Nights (and a day)"
   world = read_world("event {title}\n when on day 4\n{campaign}\nevent E\n follows {title} # 2")
   expect world.events["e"].timing.condition().find(true, 0, 29) == 5
+}
+
+test "a mistake in a gap is reported with its line" {
+  range = "expected a gap from 1 to 10,000,000"
+  (gap, message) = each(
+    ("", "expected a gap, but found nothing more"),
+    ("0 days", "{range}, but found \"0\""),
+    ("-1 to 2 turns", "{range}, but found \"-1\""),
+    ("1 to 10000001 turns", "{range}, but found \"10000001\""),
+    ("4 to 3 days", "a gap's smaller number has to come first"),
+    ("1,000 days", "expected \"days\" or \"turns\", but found \",\""),
+    ("3 weeks", "expected \"days\" or \"turns\", but found \"weeks\""),
+    ("1 day to 2 turns", "expected nothing more, but found \"to\""),
+  )
+  expect read_event("gap {gap}\n follows Bell") fails LineProblem { line: 7, message }
+}
+
+test "a gap needs a leader, and an event has only one" {
+  expect read_event("gap 1 day{each("", "\n when on day 2")}") fails LineProblem {
+    line: 7,
+    message: "a gap needs a \"follows\" or \"foretells\" line",
+  }
+
+  expect read_event("gap 1 day\n follows Bell\n gap 1 turn") fails LineProblem {
+    line: 9,
+    message: "this is a second \"gap\" line",
+  }
+}
+
+test "a gap may be at either end of its range, with either form of its unit" {
+  (numbers, least, most) = each(
+    ("1", 1, 1),
+    ("10000000", 10_000_000, 10_000_000),
+    ("3 to 3", 3, 3),
+    ("1 to 10000000", 1, 10_000_000),
+  )
+  unit = each(Unit.all)
+  world = read_event("follows Bell\n gap {numbers} {unit.name.trim_suffix(each("s", ""))}")
+  expect world.events["echo"].timing.story?.leader?.link.gap == Gap { least, most, unit }
 }

@@ -73,6 +73,12 @@ pub fn Turns.last_day_of(self, turn: Int) -> Day {
   @starts[turn] - 1
 }
 
+// Cuts off one end of a range of days at the campaign's first day, or at the day after its last.
+pub fn Turns.cut_off(self, day: Int) -> Day { day.clamp(@first_day(), @last_day() + 1) }
+
+// The day on which a turn begins, cut off in the same way if the campaign has no such turn.
+pub fn Turns.boundary(self, turn: Int) -> Day { @starts[turn.clamp(1, @count() + 1) - 1] }
+
 pub spec fn Turns.has(self, turn: Int, day: Int) -> Bool {
   1 <= turn < @starts.size and @starts[turn - 1] <= day < @starts[turn]
 }

@@ -129,7 +129,7 @@ fn read_lengths(edit words: Tokens) -> List<Count> {
 }
 
 fn add_event(edit world: World, block: Block, edit leaders: Leaders) {
-  block.allow(["when", "follows", "foretells", "at most"])
+  block.allow(["when", "follows", "foretells", "gap", "at most"])
   title = block.head.title()
   key = name_key(title)
   if world.events.get(key) is some(other) {

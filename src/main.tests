@@ -207,7 +207,11 @@ test "date prints what the model does, for a drawn campaign" (seed: u64, era: Er
   drawn = draw_model(edit rng, era)
   with_tool(() => {
     write_file("drawn", drawn.file)
-    for at in [0, window_size - 1] + drawn.starts + drawn.starts.map(start => start - 1) {
+    story_days = drawn.events.filter_map(event => event.story?.holds.find(true))
+    for at in [0, window_size - 1]
+        + drawn.starts
+        + drawn.starts.map(start => start - 1)
+        + story_days {
       date = day_words(edit rng, era, drawn.realms, at)
       expect run_command("date drawn {date}") == CommandResult { stdout: drawn.date_output(at) }
     }
@@ -228,13 +232,13 @@ test "find prints what the model does, for a drawn campaign" (seed: u64, era: Er
     for event in drawn.events {
       (home, option) = draw_home(edit rng, drawn)
       condition = event.clauses.map(clause => clause.text).join(" and ")
-      name = if rng.below(2) == 0 { event.title } else { condition }
+      name = if event.story is not none or rng.below(2) == 0 { event.title } else { condition }
       found = run_command("find drawn '{name}' {option}")
-      if drawn.occurs(event.clauses) {
-        expect found == CommandResult { stdout: drawn.find_output(home, event.clauses) }
+      if drawn.occurs(event.terms()) {
+        expect found == CommandResult { stdout: drawn.find_output(home, event.terms()) }
       } else {
         expect found.exit_code == 1 and found.stdout == ""
-        drawn.expect_warning(home, name, event.clauses, found.stderr.lines())
+        drawn.expect_warning(home, name, event, found.stderr.lines())
       }
     }
   })
@@ -260,11 +264,11 @@ test "a title or a calendar is the same however it's spaced or capitalized" (see
   drawn = draw_model(edit rng, era)
   with_tool(() => {
     write_file("drawn", drawn.file)
-    for event in drawn.events.filter(event => drawn.occurs(event.clauses)) {
+    for event in drawn.events.filter(event => drawn.occurs(event.terms())) {
       home = one_of(edit rng, drawn.realms)
       title = retyped(edit rng, event.title)
       expect run_command("find drawn '{title}' --in '{retyped(edit rng, home.name)}'")
-        == CommandResult { stdout: drawn.find_output(home, event.clauses) }
+        == CommandResult { stdout: drawn.find_output(home, event.terms()) }
     }
   })
 }
@@ -298,7 +302,7 @@ test "check prints what the model does, for a drawn campaign" (seed: u64, era: E
     write_file("drawn", drawn.file)
     checked = run_command("check drawn {option}")
     expect checked.exit_code
-      == if drawn.events.all(event => drawn.occurs(event.clauses)) { 0 } else { 1 }
+      == if drawn.events.all(event => drawn.occurs(event.terms())) { 0 } else { 1 }
     expect checked.stdout == drawn.check_output()
     drawn.expect_warnings(home, "drawn", checked.stderr)
   })

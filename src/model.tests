@@ -6,7 +6,18 @@ import ./model_calendars { Era, Realm, between, day_words, draw_realms, one_of, 
 // A condition as it's written, and whether it holds on each day of the window.
 pub data Term { text: Text, holds: List<Bool> }
 
-pub data Event { title: Text, line: Int, clauses: List<Term> }
+// `story` has the days of an event with more than "when" lines. `excuse` is what the warning about
+// one with a leader should say.
+pub data Event { title: Text, line: Int, clauses: List<Term>, story: Term?, excuse: Text? }
+
+// The event holds on the days when all of these do.
+pub fn Event.terms(self) -> List<Term> {
+  if @story is some(days) { [days] } else { @clauses }
+}
+
+// An event's "follows" or "foretells" line, and its "gap" if it has one.
+data Lead { leader: Event, verb: Text, gap: (Int, Int)?, unit: Text }
+
 data Moon { name: Text, phases: List<Int> }  // Each is an index into `phase_names`.
 
 // Its days count from the start of the window. `starts` ends with the day after the campaign.
@@ -149,18 +160,90 @@ fn Model.add_campaign(edit self, edit rng: Rng) {
   @starts = starts
 }
 
+// A warning looks ahead for the event, and only the latest window has all the days that follow.
+fn Model.can_foresee(self, clauses: [Term]) -> Bool {
+  @era == :latest or any at in @starts[0]..window_size { all_hold(clauses, at) }
+}
+
+// The file's order isn't the alphabet's.
+fn Model.next_title(self) -> Text { "Omen {19 - @events.size}" }
+
 fn Model.add_event(edit self, edit rng: Rng) {
   clauses = List.filled_by(between(edit rng, 1, 3), _ => @draw_term(edit rng))
+  if not @can_foresee(clauses) { return }
 
-  // A warning looks ahead for the event, and only the latest window has all the days that follow.
-  if @era != :latest and not (any at in @starts[0]..window_size { all_hold(clauses, at) }) {
-    return
-  }
-
-  title = "Omen {9 - @events.size}"  // The file's order isn't the alphabet's.
-  @events.push(Event { title, line: @file.count("\n") + 1, clauses })
+  title = @next_title()
+  @events.push(Event { title, line: @file.count("\n") + 1, clauses, story: none, excuse: none })
   joint = if rng.below(2) == 0 { " and " } else { "\n  when " }
   @file.add("event {title}\n  when {clauses.map(clause => clause.text).join(joint)}\n")
+}
+
+fn Model.draw_lead(self, edit rng: Rng) -> Lead {
+  (unit, scale) = if rng.below(2) == 0 { ("days", 9) } else { ("turns", 2) }
+  least = between(edit rng, 1, scale)
+  most = least + one_of(edit rng, [0, 1, scale, 9999])
+  Lead {
+    leader: one_of(edit rng, @events.last_items(one_of(edit rng, [1, 99]))),
+    verb: one_of(edit rng, ["follows", "foretells"]),
+    gap: if rng.below(3) == 0 { none } else { (least, most) },
+    unit,
+  }
+}
+
+// Each of the leader's occurrences steps away a day at a time, until a day fits.
+fn Model.picks(self, lead: Lead, clauses: [Term]) -> List<Int> {
+  var picks = List<Int>()
+  for (first, last) in @runs(lead.leader.terms()) {
+    (from, step) = if lead.verb == "follows" { (last, 1) } else { (first, -1) }
+    var at = from + step
+    while @starts[0] <= at < @end() {
+      away = if lead.unit == "days" { at - from } else { @turn_of(at) - @turn_of(from) }
+      is_in_gap = if lead.gap is some((least, most)) { least <= away.abs() <= most } else { true }
+      if is_in_gap and all_hold(clauses, at) {
+        picks.push(at)
+        break
+      }
+
+      at += step
+    }
+  }
+
+  picks
+}
+
+// Adds an event that has a leader, a limit or both, with its lines in any order.
+fn Model.add_story(edit self, edit rng: Rng) {
+  has_leader = not @events.is_empty() and rng.below(4) > 0
+  clauses = List.filled_by(rng.below(2) + Int(not has_leader), _ => @draw_term(edit rng))
+  if not has_leader and not @can_foresee(clauses) { return }
+
+  var lines = clauses.map(clause => "when {clause.text}"), runs = @runs(clauses)
+  var excuse: Text? = none
+  if has_leader {
+    lead = @draw_lead(edit rng)
+    lines.push("{lead.verb} {lead.leader.title}")
+    if lead.gap is some((least, most)) {
+      lines.push("gap {least}{if most > least { " to {most}" } else { "" }} {lead.unit}")
+    }
+
+    picks = @picks(lead, clauses)
+    runs = @runs([term("", at => picks.has(at))])
+    is_led = @occurs(lead.leader.terms())
+    cause = if is_led { "does occur, but no day fits" } else { "never occurs" }
+    excuse = "  It {lead.verb} \"{lead.leader.title}\", which {cause}."
+  }
+
+  if not has_leader or rng.below(3) == 0 {
+    limit = between(edit rng, 1, 5)
+    lines.push("at most {limit.with_noun("time")}")
+    runs.truncate(limit)
+  }
+
+  title = @next_title()
+  story = term(title, at => runs.any(((first, last)) => first <= at <= last))
+  @events.push(Event { title, line: @file.count("\n") + 1, clauses, story, excuse })
+  rng.shuffle(edit lines)
+  @file.add("event {title}\n{lines.map(line => "  {line}\n").join("")}")
 }
 
 pub fn draw_model(edit rng: Rng, era: Era) -> Model {
@@ -170,6 +253,7 @@ pub fn draw_model(edit rng: Rng, era: Era) -> Model {
   for name in ["Fair", "Comet"] { model.add_cycle(edit rng, name) }
   model.add_campaign(edit rng)
   for _ in 0..rng.below(10) { model.add_event(edit rng) }
+  for _ in 0..rng.below(10) { model.add_story(edit rng) }
   model
 }
 
@@ -191,7 +275,7 @@ pub fn Model.date_output(self, at: Int) -> Text {
   for moon in @moons { rows.push((moon.name, phase_names[moon.phases[at]])) }
   for cycle in @cycles.filter(cycle => cycle.holds[at]) { rows.push((cycle.text, "today")) }
   for event in @events {
-    if all_hold(event.clauses, at) { rows.push(("Event", event.title)) }
+    if all_hold(event.terms(), at) { rows.push(("Event", event.title)) }
   }
 
   place = match @turn_of(at) {
@@ -250,7 +334,7 @@ fn Model.page(self, home: Realm, turn: Int) -> Text {
   var page = "Turn {turn} ({(last - first + 1).with_noun("day")})\n{table_text(rows)}"
   for at in first..=last {
     for event in @events {
-      (_, end) = @runs(event.clauses).first_where(run => run.0 == at) else continue
+      (_, end) = @runs(event.terms()).first_where(run => run.0 == at) else continue
       page.add("  * {event.title}: {@run_text(home, at, end)}\n")
     }
   }
@@ -266,7 +350,7 @@ pub fn Model.almanac_output(self, home: Realm, first: Int, last: Int) -> Text {
 
 pub fn Model.check_output(self) -> Text {
   rows = @events.map(event => {
-    turns = @runs(event.clauses).map(run => @turn_of(run.0))
+    turns = @runs(event.terms()).map(run => @turn_of(run.0))
     [first, ..] = turns else return (event.title, "never")
     last = turns[turns.size - 1]
     span = if first == last { "in turn {first}" } else { "from turn {first} to turn {last}" }
@@ -277,11 +361,20 @@ pub fn Model.check_output(self) -> Text {
   "The War ({@turn_count().with_noun("turn")}, {days.with_noun("day")})\n{table_text(rows)}"
 }
 
-// Several explanations may be true, so this checks the one that's given. `lines` are a warning's.
-pub fn Model.expect_warning(self, home: Realm, name: Str, clauses: [Term], lines: [Str]) {
-  expect lines.size == 3
-  expect lines[0] == "warning: \"{name}\" never occurs during the campaign"
+fn Event.warning_size(self) -> Int {
+  if @excuse is none { 3 } else { 2 }
+}
 
+// Several explanations may be true, so this checks the one that's given. `lines` are a warning's.
+pub fn Model.expect_warning(self, home: Realm, name: Str, event: Event, lines: [Str]) {
+  expect lines.size == event.warning_size()
+  expect lines[0] == "warning: \"{name}\" never occurs during the campaign"
+  if event.excuse is some(excuse) {
+    expect lines[1] == excuse
+    return
+  }
+
+  clauses = event.clauses
   (cause, listed) = lines[1].cut_text(" in that time: ")
   conflict = (listed else "").split_text("; ").map(text => {
     clauses.first_where(clause => clause.text == text) else panic("{text} isn't the event's")
@@ -311,16 +404,16 @@ pub fn Model.expect_warning(self, home: Realm, name: Str, clauses: [Term], lines
 
 // There has to be a warning for each event that never occurs, and for no other.
 pub fn Model.expect_warnings(self, home: Realm, file_name: Str, stderr: Str) {
-  missed = @events.filter(event => not @occurs(event.clauses))
+  missed = @events.filter(event => not @occurs(event.terms()))
   lines = stderr.lines()
-  expect lines.size == 3 * missed.size
-  for at, event in missed {
-    (place, heading) = lines[3 * at].cut(' ')
+  expect lines.size == missed.sum(event => event.warning_size())
+
+  var at = 0
+  for event in missed {
+    (place, heading) = lines[at].cut(' ')
     expect place == "{file_name}:{event.line}:"
-    @expect_warning(home, event.title, event.clauses, [
-      heading else "",
-      lines[3 * at + 1],
-      lines[3 * at + 2],
-    ])
+    rest = lines[at + 1..at + event.warning_size()]
+    @expect_warning(home, event.title, event, [heading else ""] + rest)
+    at += event.warning_size()
   }
 }

@@ -33,11 +33,15 @@ pub fn Almanac.list<E>(self, event: Condition, add: fn(Str) fails E) {
   }
 
   var walk = Walk(event, @campaign.turns)
-  while walk.next() is some((turn, found)) {
+  while walk.next() is some(found) {
     invariant walk.count() == Almanac.add_line.calls.size
 
-    @add_line(turn, found, add)
+    @add_line(@turn_of(found.first), found, add)
   }
+}
+
+fn Almanac.turn_of(self, day: Day) -> Int {
+  @campaign.turns.turn_of(day) else panic("an occurrence is in the campaign")
 }
 
 // A claim can't name the calls of a callback, so they all go through here.
@@ -161,7 +165,7 @@ fn Almanac.when(self, found: Occurrence, turn: Int) -> Text {
   date = @home.date_text(found.first)
   if found.first == found.last { return date }
 
-  last_turn = @campaign.turns.turn_of(found.last) else panic("an occurrence is in the campaign")
+  last_turn = @turn_of(found.last)
   onward = if last_turn == turn { "" } else { ", into turn {last_turn}" }
   "{date} ({(found.last - found.first + 1).with_noun("day")}{onward})"
 }
@@ -184,19 +188,18 @@ fn Almanac.tally(self, event: Condition) -> Tally {
     turns.has(result.first_turn, days[0]) and turns.has(result.last_turn, days[days.size - 1])
   }
 
-  var walk = Walk(event, @campaign.turns), count = 0, first_turn = 0, last_turn = 0
-  while walk.next() is some((turn, _)) {
+  var walk = Walk(event, @campaign.turns), count = 0
+  var first = @campaign.turns.first_day(), last = first
+  while walk.next() is some(found) {
     invariant count == walk.count() and 0 <= count <= days.size
-    invariant if count > 0 {
-      turns.has(first_turn, days[0]) and turns.has(last_turn, days[count - 1])
-    }
+    invariant if count > 0 { first == days[0] and last == days[count - 1] }
 
-    if count == 0 { first_turn = turn }
-    last_turn = turn
+    if count == 0 { first = found.first }
+    last = found.first
     count += 1
   }
 
-  Tally { count, first_turn, last_turn }
+  Tally { count, first_turn: @turn_of(first), last_turn: @turn_of(last) }
 }
 
 fn Almanac.summary_row(self, event: Event) -> List<Text> {

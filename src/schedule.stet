@@ -120,38 +120,10 @@ pub fn occurrences(event: Condition, turns: Turns, turn: Int) -> List<Occurrence
   listed
 }
 
-// Returns the first turn later than `after` that has a matching day, so that a caller can leap over
-// the turns between. `after` may be 0.
-pub fn next_matching_turn(event: Condition, turns: Turns, after: Int) -> Int? {
-  require 0 <= after <= turns.count()
-  claim if result is some(next) { after < next <= turns.count() }
-  claim every turn in after + 1..(result else turns.count() + 1) {
-    every day: Day {
-      if turns.has(turn, day) { not event.holds(day) }
-    }
-  }
-
-  if after == turns.count() { return none }
-
-  turns.turn_of(try event.find(true, turns.first_day_of(after + 1), turns.last_day()))
-}
-
-// Goes through a campaign's occurrences, with just one turn's in memory. `listed` has those of
-// `turn`, which is 0 at first, and `at` of them have been given out.
-pub type Walk {
-  pub readonly event: read Condition,
-  pub readonly turns: read Turns,
-  turn: Int = 0,
-  listed: List<Occurrence> = [],
-  at: Int = 0,
-}
-  claim 0 <= @turn <= @turns.count() and 0 <= @at <= @listed.size
-  claim every found in @listed {
-    is_whole(@event, @turns, found) and @turns.has(@turn, found.first)
-  }
-  claim every at, found in @listed {
-    all_beginnings(@event, @turns).get(@count_before() + at) == found.first
-  }
+// Goes through a campaign's occurrences. Those that begin before `from` have been given out.
+pub type Walk { pub readonly event: read Condition, pub readonly turns: read Turns, from: Day }
+  claim @turns.first_day() <= @from <= @turns.last_day() + 1
+  claim @from == @turns.first_day() or @from > @turns.last_day() or not @event.holds(@from)
 
 pub spec fn all_beginnings(event: Condition, turns: Turns) -> [Int] {
   beginnings(event, turns, turns.last_day())
@@ -170,49 +142,38 @@ pub spec fn is_due(
     and turns.has(turn, found.first)
 }
 
-spec fn end_of(turns: Turns, turn: Int) -> Int {
-  if 1 <= turn <= turns.count() { turns.last_day_of(turn) } else { turns.first_day() - 1 }
-}
-
-spec fn Walk.count_before(self) -> Int {
-  beginnings(@event, @turns, end_of(@turns, @turn)).size - @listed.size
-}
-
 // How many occurrences it has given out.
-pub spec fn Walk.count(self) -> Int { @count_before() + @at }
+pub spec fn Walk.count(self) -> Int { beginnings(@event, @turns, @from - 1).size }
 
 pub fn Walk.new(event: Condition, turns: Turns) -> Walk {
   claim identical(result.event, event) and identical(result.turns, turns) and result.count() == 0
 
-  Walk { event, turns }
+  Walk { event, turns, from: turns.first_day() }
 }
 
-// Returns the next occurrence and its turn, or none once they've all been given.
-pub fn Walk.next(edit self) -> (Int, Occurrence)? {
+// Returns the next occurrence, or none once they've all been given.
+pub fn Walk.next(edit self) -> Occurrence? {
   claim identical(@event, old @event) and identical(@turns, old @turns)
-  claim if result is some((turn, found)) {
-    is_due(@event, @turns, (old self).count(), turn, found) and @count() == (old self).count() + 1
+  claim if result is some(found) {
+    all_beginnings(@event, @turns).get((old self).count()) == found.first
+      and is_whole(@event, @turns, found)
+      and @count() == (old self).count() + 1
   } else {
     (old self).count() == all_beginnings(@event, @turns).size
   }
 
-  while @at == @listed.size {
-    invariant @count() == (old self).count()
-
-    turn = next_matching_turn(@event, @turns, @turn) else {
-      proof nothing_begins(@event, @turns, end_of(@turns, @turn), @turns.last_day())
-      return none
-    }
-
-    proof nothing_begins(@event, @turns, end_of(@turns, @turn), @turns.first_day_of(turn) - 1)
-    proof beginnings_grow(@event, @turns, @turns.last_day_of(turn), @turns.last_day())
-    @listed = occurrences(@event, @turns, turn)
-    @turn = turn
-    @at = 0
+  last = @turns.last_day()
+  first = @event.find(true, @from, last) else {
+    proof nothing_begins(@event, @turns, @from - 1, last)
+    return none
   }
 
-  @at += 1
-  (@turn, @listed[@at - 1])
+  end = @event.find(false, first, last) else last + 1
+  proof nothing_begins(@event, @turns, @from - 1, first - 1)
+  proof nothing_begins(@event, @turns, first, end - 1)
+  proof beginnings_grow(@event, @turns, first, last)
+  @from = end
+  Occurrence { first, last: end - 1 }
 }
 
 // The first day of the occurrence that a matching day is part of.

@@ -4,6 +4,7 @@ import ./condition { Clause, Condition, all_hold, all_of }
 import ./days { Day }
 import ./link { Link }
 import ./runs { Runs }
+import ./schedule { Walk }
 import ./turns { Count, Turns }
 
 // When an event holds. `clauses` are from its "when" lines, and it has a story if it has any other.
@@ -42,12 +43,8 @@ pub fn Story.new(when: Condition, take leader: Leader?, limit: Count?, turns: Tu
 
 // The campaign's occurrences of a condition, up to the limit if there is one.
 fn first_runs(event: Condition, limit: Count?, turns: Turns) -> Runs {
-  last = turns.last_day()
-  var found = Runs(), next = turns.first_day()
-  while found.all.size != limit and event.find(true, next, last) is some(first) {
-    next = event.find(false, first, last) else last + 1
-    found.add(first, next - 1)
-  }
+  var walk = Walk(event, turns), kept = Runs()
+  while kept.all.size != limit and walk.next() is some(found) { kept.add(found.first, found.last) }
 
-  found
+  kept
 }

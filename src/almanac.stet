@@ -5,8 +5,7 @@ import ./diagnosis { diagnose }
 import ./kingdom { Kingdom }
 import ./moon { Moon, Phase }
 import ./reports
-import ./runs { Occurrence }
-import ./schedule { Walk, all_beginnings, begins, is_due, is_whole, occurrences }
+import ./schedule { Occurrence, Walk, all_beginnings, begins, is_due, is_whole, occurrences }
 import ./story { Timing }
 import ./tokens { problem }
 import ./world { Campaign, Event, World }
@@ -232,14 +231,18 @@ pub fn Almanac.warning(self, name: Str, event: Timing) -> Text? {
 
 fn Almanac.why_missed(self, event: Timing) -> Text? {
   story = event.story else return @why_never_met(event.clauses)
-  if not story.days.all.is_empty() { return none }
+  if @occurs(story.days) { return none }
 
   leader = story.leader else {
     return @why_never_met(event.clauses) else panic("a limit keeps the first occurrence")
   }
 
-  cause = if leader.days.all.is_empty() { "never occurs" } else { "does occur, but no day fits" }
+  cause = if @occurs(leader.days) { "does occur, but no day fits" } else { "never occurs" }
   "It {leader.link.direction.name} \"{leader.title}\", which {cause}."
+}
+
+fn Almanac.occurs(self, event: Condition) -> Bool {
+  event.find(true, @campaign.turns.first_day(), @campaign.turns.last_day()) is not none
 }
 
 fn Almanac.why_never_met(self, clauses: [Clause]) -> Text? {

@@ -1,8 +1,8 @@
 // The simple facts about a day that conditions are made of.
 import ./beat { Beat }
 import ./calendar { Calendar }
+import ./day_set { DaySet }
 import ./days { Day, are_in_step, last_day }
-import ./runs { Runs }
 import ./seasons { Anniversary, anniversary_of }
 import ./week { Week }
 
@@ -12,7 +12,7 @@ pub type Fact =
   | reached(Frozen<Calendar>, Anniversary)  // It's this date, or later in the same year.
   | monthday(Frozen<Calendar>, Int)         // It's this day of a month, and not of a festival.
   | weekday(Frozen<Calendar>, Weekday)
-  | listed(Frozen<Runs>)  // It's one of these days.
+  | listed(Frozen<DaySet>)  // It's one of these days.
 
 pub data Weekday { week: Week, index: Int } where 0 <= index < week.names.size
 
@@ -28,7 +28,7 @@ pub spec fn Fact.holds(self, day: Day) -> Bool {
       not calendar.is_outside_week(day) and calendar.date_of(day).day == number
     :weekday(calendar, wanted) =>
       not calendar.is_outside_week(day) and wanted.week.position(calendar, day) == wanted.index
-    :listed(runs) => runs.has(day)
+    :listed(listed) => listed.has(day)
   }
 }
 
@@ -61,8 +61,8 @@ pub fn Fact.stretch(self, day: Day) -> Stretch {
       one_day(calendar, day, if is_ahead { number - calendar.date_of(day).day } else { none })
     }
     :weekday(calendar, wanted) => one_day(calendar, day, days_until(calendar, wanted, day))
-    :listed(runs) => {
-      (holds, until) = runs.stretch(day)
+    :listed(listed) => {
+      (holds, until) = listed.stretch(day)
       Stretch { holds, until }
     }
   }

@@ -1,8 +1,9 @@
 // How the occurrences of one event, the leader, pick the days of another.
 import ./condition { Condition }
+import ./day_set { DaySet }
 import ./days { Day }
 import ./nearest { Nearest }
-import ./runs { Occurrence, Runs }
+import ./schedule { Occurrence, Walk }
 import ./turns { Count, Turns, max_campaign_days }
 
 // Each case's name is its keyword in the file.
@@ -36,16 +37,16 @@ fn Link.window(self, found: Occurrence, turns: Turns) -> (Day, Day) {
 }
 
 // The days that the leader's occurrences pick.
-pub fn Link.picked_days(self, leader: Runs, when: Condition, turns: Turns) -> Runs {
-  var picked = Runs(), nearest = Nearest(when)
-  for found in leader.all {
+pub fn Link.picked_days(self, leader: Condition, when: Condition, turns: Turns) -> DaySet {
+  var picked = DaySet(turns.first_day()), walk = Walk(leader, turns), nearest = Nearest(when)
+  while walk.next() is some(found) {
     (first, end) = @window(found, turns)
     pick = match @direction {
       :follows => nearest.earliest(first, end)
       :foretells => nearest.latest(first, end)
     }
 
-    if pick is some(day) { picked.add(day, day) }
+    if pick is some(day) { picked.add(day) }
   }
 
   picked

@@ -1,5 +1,5 @@
 import ./beat
-import ./runs { Runs }
+import ./day_set { DaySet }
 
 type Near = Int where 0 <= it <= 24
 
@@ -7,9 +7,9 @@ test "each search matches a look at every day, whatever came before it" (
   matches: [Bool; 24],
   ranges: List<(Near, Near, Bool)>,
 ) {
-  var marked = Runs()
+  var marked = DaySet(0)
   for day, is_match in matches {
-    if is_match { marked.add(day, day) }
+    if is_match { marked.add(day) }
   }
 
   when = Condition.fact(:listed(Frozen.of(marked)))

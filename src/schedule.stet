@@ -1,8 +1,10 @@
 // Assigns an event's occurrences to turns.
 import ./condition { Condition }
 import ./days { Day }
-import ./runs { Occurrence }
 import ./turns { Turns }
+
+// Matching days in a row. It's cut off at the ends of the campaign, but not at the end of a turn.
+pub data Occurrence { first: Day, last: Day }
 
 pub spec fn begins(event: Condition, turns: Turns, day: Day) -> Bool {
   event.holds(day) and (day <= turns.first_day() or not event.holds(day - 1))

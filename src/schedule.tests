@@ -1,4 +1,4 @@
-import ./runs { Runs }
+import ./day_set { DaySet }
 import ./turns { Count }
 
 type Short = Int where 1 <= it <= 4
@@ -47,7 +47,7 @@ test "matches a walk through the campaign's days" (lengths: Lengths, matches: [B
   turns = Turns.repeating(0, lengths.size, lengths.map(length => Count(length)))
   expect listed(on_days(days), turns) == expected
 
-  var runs = Runs()
-  for each_day in days { runs.add(each_day, each_day) }
-  expect listed(:fact(:listed(Frozen.of(runs))), turns) == expected
+  var marked = DaySet(-1)
+  for each_day in days { marked.add(each_day) }
+  expect listed(:fact(:listed(Frozen.of(marked))), turns) == expected
 }

@@ -2,7 +2,6 @@
 import ./condition { Condition }
 import ./link { Direction, Gap, Link, Unit, any_gap }
 import ./outline { Block, Line }
-import ./runs { Runs }
 import ./story { Leader, Story }
 import ./tokens { Tokens, name_key, problem }
 import ./turns { Count, Turns, max_campaign_days }
@@ -10,7 +9,7 @@ import ./world { World }
 
 // The occurrences of each leader so far, by its key, so that they're found only once however many
 // events share it.
-pub type Leaders = Map<Text, Frozen<Runs>>
+pub type Leaders = Map<Text, Condition>
 
 // Returns none for an event that has only "when" lines.
 pub fn read_story(world: World, block: Block, when: Condition, edit leaders: Leaders) -> Story? {
@@ -41,7 +40,7 @@ fn read_leader(world: World, block: Block, turns: Turns, edit leaders: Leaders) 
   key = name_key(title)
   event = world.events.get(key) else fail line.problem("no event above has the title \"{title}\"")
   gap = if gap_line is some(given) { given.read(read_gap) } else { any_gap }
-  days = leaders.get_or_insert_by(key, () => event.timing.runs(turns))
+  days = leaders.get_or_insert_by(key, () => event.timing.listed(turns))
   Leader { title: event.title, days, link: Link { direction, gap } }
 }
 

@@ -26,11 +26,6 @@ pub fn Timing.condition(self) -> Condition {
   if @story is some(story) { story.days } else { all_of(@clauses) }
 }
 
-// A condition that holds on the event's days in the campaign, and is quick to search.
-pub fn Timing.listed(self, turns: Turns) -> Condition {
-  if @story is some(story) { story.days } else { listing(all_of(@clauses), turns) }
-}
-
 pub fn Story.new(when: Condition, take leader: Leader?, limit: Count?, turns: Turns) -> Story {
   lead = leader else return Story { days: listing(when, turns, limit), limit }
   picked = on_days(lead.link.picked_days(lead.days, when, turns))
@@ -38,7 +33,7 @@ pub fn Story.new(when: Condition, take leader: Leader?, limit: Count?, turns: Tu
 }
 
 // Lists the days of the campaign's occurrences, up to the limit if there is one.
-fn listing(event: Condition, turns: Turns, limit: Count? = none) -> Condition {
+pub fn listing(event: Condition, turns: Turns, limit: Count? = none) -> Condition {
   var walk = Walk(event, turns), kept = DaySet(turns.first_day()), count = 0
   while count != limit and walk.next() is some(found) {
     for day in found.first..found.last + 1 { kept.add(day) }

@@ -1,31 +1,38 @@
 // Reads the lines that make an event part of a story.
-import ./condition { Condition }
+import ./condition { Clause, all_of }
 import ./link { Direction, Gap, Link, Unit, any_gap }
+import ./listings { Listings }
 import ./outline { Block, Line }
 import ./story { Leader, Story }
 import ./tokens { Tokens, name_key, problem }
 import ./turns { Count, Turns, max_campaign_days }
 import ./world { World }
 
-// The occurrences of each leader so far, by its key, so that they're found only once however many
-// events share it.
-pub type Leaders = Map<Text, Condition>
-
 // Returns none for an event that has only "when" lines.
-pub fn read_story(world: World, block: Block, when: Condition, edit leaders: Leaders) -> Story? {
+pub fn read_story(
+  world: World,
+  block: Block,
+  clauses: [Clause],
+  edit listings: Listings,
+) -> Story? {
   first = try block.body.first_where(line => line.keyword != "when")
   campaign = world.campaign
     else fail first.problem("this line needs the campaign to be defined above the event")
 
-  leader = read_leader(world, block, campaign.turns, edit leaders)
+  leader = read_leader(world, block, campaign.turns, edit listings)
   var limit: Count? = none
   if block.single("at most") is some(line) { limit = line.read(read_limit) }
+
+  when = match leader {
+    some(lead) => listings.when(clauses, lead, campaign.turns)
+    none => all_of(clauses)
+  }
 
   Story(when, leader, limit, campaign.turns)
 }
 
 // "follows Blood Market", or "foretells Blood Market".
-fn read_leader(world: World, block: Block, turns: Turns, edit leaders: Leaders) -> Leader? {
+fn read_leader(world: World, block: Block, turns: Turns, edit listings: Listings) -> Leader? {
   lines = block.body.filter(line => Direction.from_name(line.keyword) is not none)
   if lines.get(1) is some(second) { fail second.problem("this event already has a leader") }
 
@@ -37,11 +44,10 @@ fn read_leader(world: World, block: Block, turns: Turns, edit leaders: Leaders) 
 
   direction = Direction.from_name(line.keyword) else panic("the line was chosen by its keyword")
   title = line.title()
-  key = name_key(title)
-  event = world.events.get(key) else fail line.problem("no event above has the title \"{title}\"")
+  event = world.events.get(name_key(title))
+    else fail line.problem("no event above has the title \"{title}\"")
   gap = if gap_line is some(given) { given.read(read_gap) } else { any_gap }
-  days = leaders.get_or_insert_by(key, () => event.timing.listed(turns))
-  Leader { title: event.title, days, link: Link { direction, gap } }
+  Leader { title: event.title, days: listings.leader(event, turns), link: Link { direction, gap } }
 }
 
 // "3 days", or "1 to 3 turns".

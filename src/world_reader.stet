@@ -3,10 +3,11 @@ import ./condition { Clause, all_of }
 import ./condition_reader { read_clauses }
 import ./days { Day, last_day }
 import ./kingdom_reader { read_kingdom }
+import ./listings { Listings }
 import ./moon { Moon, Period, Phase }
 import ./outline { Block }
 import ./story { Timing }
-import ./story_reader { Leaders, read_story }
+import ./story_reader { read_story }
 import ./tokens { Tokens, name_key, problem }
 import ./turns { Count, Endless, Turns, max_campaign_days }
 import ./world { Campaign, Cycle, Event, World }
@@ -17,14 +18,14 @@ pub fn read_world(text: Str) -> World {
     every _, realm in result.kingdoms { realm.is_well_named() }
   }
 
-  var world = World {}, leaders: Leaders = Map()
+  var world = World {}, listings = Listings()
   for block in outline.blocks(text) {
     match block.head.keyword {
       "calendar" => add_kingdom(edit world, block)
       "moon" => add_moon(edit world, block)
       "cycle" => add_cycle(edit world, block)
       "campaign" => add_campaign(edit world, block)
-      "event" => add_event(edit world, block, edit leaders)
+      "event" => add_event(edit world, block, edit listings)
       else => fail block.head.problem(
         "expected calendar, moon, cycle, campaign or event, but found \"{block.head.keyword}\""
       )
@@ -128,7 +129,7 @@ fn read_lengths(edit words: Tokens) -> List<Count> {
   lengths
 }
 
-fn add_event(edit world: World, block: Block, edit leaders: Leaders) {
+fn add_event(edit world: World, block: Block, edit listings: Listings) {
   block.allow(["when", "follows", "foretells", "gap", "at most"])
   title = block.head.title()
   key = name_key(title)
@@ -141,7 +142,7 @@ fn add_event(edit world: World, block: Block, edit leaders: Leaders) {
     clauses.append(line.read((edit words) => read_clauses(edit words, world)))
   }
 
-  story = read_story(world, block, all_of(clauses), edit leaders)
+  story = read_story(world, block, clauses, edit listings)
   if clauses.is_empty() and story?.leader is none { fail block.missing("when") }
 
   world.events[key] = Event { title, line: block.head.number, timing: Timing { clauses, story } }

@@ -26,7 +26,8 @@ pub fn Listings.leader(edit self, event: Event, turns: Turns) -> Condition {
 }
 
 // A condition that holds where the clauses do in the campaign, for an event with this leader. Each
-// of the leader's occurrences searches once, and a clause is listed when that has added up.
+// of the leader's occurrences searches once, and a clause is listed when earlier events' searches
+// have added up. So one event alone lists nothing, since its clauses leap further together.
 pub fn Listings.when(edit self, clauses: [Clause], leader: Leader, turns: Turns) -> Condition {
   if clauses.is_empty() { return :all([]) }
 
@@ -34,11 +35,9 @@ pub fn Listings.when(edit self, clauses: [Clause], leader: Leader, turns: Turns)
   while walk.next() is not none { count += 1 }
 
   parts = clauses.map(clause => {
-    edit searches = @searches.get_or_insert(clause.text, 0)
-    searches += count
-    if searches * days_per_search <= turns.last_day() - turns.first_day() {
-      return clause.condition
-    }
+    earlier = @searches.get(clause.text) else 0
+    @searches[clause.text] = earlier + count
+    if earlier * days_per_search <= turns.last_day() - turns.first_day() { return clause.condition }
 
     @clauses.get_or_insert_by(clause.text, () => listing(clause.condition, turns))
   })

@@ -123,7 +123,11 @@ pub fn occurrences(event: Condition, turns: Turns, turn: Int) -> List<Occurrence
 }
 
 // Goes through a campaign's occurrences. Those that begin before `from` have been given out.
-pub type Walk { pub readonly event: read Condition, pub readonly turns: read Turns, from: Day }
+pub type Walk {
+  pub readonly event: read Condition,
+  pub readonly turns: read Turns,
+  pub readonly from: Day,
+}
   claim @turns.first_day() <= @from <= @turns.last_day() + 1
   claim @from == @turns.first_day() or @from > @turns.last_day() or not @event.holds(@from)
 
@@ -149,6 +153,7 @@ pub spec fn Walk.count(self) -> Int { beginnings(@event, @turns, @from - 1).size
 
 pub fn Walk.new(event: Condition, turns: Turns) -> Walk {
   claim identical(result.event, event) and identical(result.turns, turns) and result.count() == 0
+  claim result.from == turns.first_day()
 
   Walk { event, turns, from: turns.first_day() }
 }
@@ -162,6 +167,11 @@ pub fn Walk.next(edit self) -> Occurrence? {
       and @count() == (old self).count() + 1
   } else {
     (old self).count() == all_beginnings(@event, @turns).size
+  }
+
+  claim if result is some(found) { old @from <= found.first and @from == found.last + 1 }
+  claim every day: Day {
+    if old @from <= day < (result?.first else @turns.last_day() + 1) { not @event.holds(day) }
   }
 
   last = @turns.last_day()

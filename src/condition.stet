@@ -129,7 +129,6 @@ fn Condition.walk_to_last(self, first: Day, end: Day) -> Day? {
   var latest: Day? = none, next: Int = first
   while next < end {
     invariant first <= next and @stays(false, (latest else first - 1) + 1, min(next, end))
-    invariant if latest is some(day) { first <= day < end and @holds(day) }
 
     found = @stretch(next)
     next = found.until

@@ -75,8 +75,7 @@ pub fn Link.picked_days(self, leader: Condition, when: Condition, turns: Turns) 
 
   var picked = DaySet(turns.first_day()), walk = Walk(leader, turns), nearest = Nearest(when)
   while walk.next() is some(found) {
-    invariant identical(walk.event, leader) and identical(walk.turns, turns)
-    invariant identical(nearest.when, when)
+    // No day is there without its cause, and no pick of an earlier occurrence is missing.
     invariant every day: Day {
       if picked.has(day) { @is_picked(leader, when, turns, day) }
     }
@@ -98,9 +97,6 @@ pub fn Link.picked_days(self, leader: Condition, when: Condition, turns: Turns) 
     }
 
     prove every day: Day { @picks(found, when, turns, day) == (pick == day) }
-    prove every twin: Occurrence {
-      if is_whole(leader, turns, twin) and found.first <= twin.first <= found.last { twin == found }
-    }
 
     if pick is some(day) { picked.add(day) }
   }

@@ -68,8 +68,9 @@ pub fn listing(event: Condition, turns: Turns, limit: Count? = none) -> Conditio
 
   var walk = Walk(event, turns), kept = DaySet(turns.first_day()), count = 0
   while count != limit and walk.next() is some(found) {
-    invariant identical(walk.event, event) and identical(walk.turns, turns)
     invariant count == walk.count() and if limit is some(most) { count <= most }
+
+    // It has kept all the matching days so far, and the limit allowed each of them.
     invariant every day: Day {
       kept.has(day) == (turns.first_day() <= day < walk.from and event.holds(day))
     }

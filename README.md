@@ -130,6 +130,93 @@ before the very last. A year, a moon's period or a cycle lasts at most 1,000,000
 year 1 has to begin on one of the days, and its leap rules have to repeat within 5,000,000 months
 and festivals.
 
+## Story events
+
+An event can follow or foretell another, and can be limited to so many times. It takes these lines
+in any order, each at most once, and the campaign has to be defined above it.
+
+| Line | Means |
+|-|-|
+| `follows TITLE` or `foretells TITLE` | The event above with that title is its leader. Case and spacing don't matter, and `when` is optional |
+| `gap 3 days`, `gap 3 to 10 days` | It's that far from its leader, with both ends included. With no `gap`, any distance from one day will do |
+| `gap 1 turn`, `gap 1 to 3 turns` | It's on any day of the turns that are that far from the turn of the day that's counted from |
+| `at most 2 times` | It keeps its first occurrences in the campaign, each of them whole, and holds on no other day. This needs no leader |
+
+Numbers run from 1 to 10,000,000, and units may be singular or plural. A `gap` needs a leader, and
+has its smaller number first.
+
+Each of the leader's occurrences in the campaign picks one day at most: the nearest that's in the
+campaign, is within the gap and meets every `when`. `follows` counts forward from the occurrence's
+last day, and `foretells` counts backward from its first. So with a gap in turns and no `when`,
+`follows` picks a turn's first day, and `foretells` its last. The event holds on just the picked
+days. Days in a row are one occurrence, and so is a day that's picked twice.
+
+A leader may have its own, and several events may share one. Only the occurrences that a leader's
+`at most` keeps are followed or foretold. This is [examples/uprising.txt](examples/uprising.txt):
+
+    calendar Vale
+      week Workday, Marketday, Restday
+      month Frost 30 days
+      month Sun 30 days
+
+    moon Pale every 20 days, full on 14 Frost 1 in Vale
+
+    campaign The Uprising
+      start 1 Frost 1 in Vale
+      turns 18 of 10 days
+
+    event Blood Market
+      when Pale is full and Marketday in Vale
+
+    event Prophecy
+      foretells Blood Market
+      gap 1 turn
+
+    event Riot
+      follows Blood Market
+      gap 3 to 10 days
+      when Restday in Vale
+      at most 2 times
+
+    event Coronation
+      follows Riot
+      when 1 Sun in Vale
+      at most 1 time
+
+    event Ancient Curse
+      foretells Coronation
+      gap 5 to 9 turns
+
+The third Blood Market has its prophecy but no riot, and only the first riot brings a coronation:
+
+    $ omens find examples/uprising.txt Prophecy
+    Turn 1: Workday, 10 Frost 1
+    Turn 7: Workday, 10 Frost 2
+    Turn 13: Workday, 10 Frost 3
+
+    $ omens find examples/uprising.txt Riot
+    Turn 2: Restday, 18 Frost 1
+    Turn 8: Restday, 18 Frost 2
+
+    $ omens check examples/uprising.txt
+    The Uprising (18 turns, 180 days)
+      Blood Market   3 times, from turn 2 to turn 14
+      Prophecy       3 times, from turn 1 to turn 13
+      Riot           2 times, from turn 2 to turn 8
+      Coronation     1 time, in turn 4
+      Ancient Curse  never
+    examples/uprising.txt:30: warning: "Ancient Curse" never occurs during the campaign
+      It foretells "Coronation", which does occur, but no day fits.
+
+A warning about an event with a leader says either that no day fits or that the leader never occurs,
+and doesn't look past the campaign. An event with only `at most` is warned about like any other.
+Outside the campaign, `date` never shows an event that has any of these lines.
+
+Every command works out the whole story as it reads the file. In the longest campaign, a chain of a
+hundred events with a million occurrences each takes about 5 seconds and 400 MB. Gaps in turns, or a
+weekday for each event, make that 10 to 30 seconds. If each has a different `when`, each can take
+about as long as an ordinary event with that `when` does in `check`.
+
 ## What's proved, and what's tested
 
 These are proved for every calendar, condition and campaign. Most are about runs that don't crash.
@@ -165,10 +252,20 @@ These are proved for every calendar, condition and campaign. Most are about runs
   events that hold on its day. These proofs stop there: what each line says, that it's printed, and
   that a page has nothing extra, are only tested.
 
+**Story events**
+- Given its leader's days and its `when`, an event holds on just the days that the leader's
+  occurrences pick, until its `at most` is used up. Those occurrences are the ones that `find` goes
+  through for such days. With no leader, it holds on just the campaign's matching days until then.
+  It holds on no day outside the campaign, and all that's said above of events goes for it too.
+- An event never occurs more often than its `at most` allows.
+- These proofs stop short of the file. Reading the lines, finding the leader by its title, and that
+  no `gap` allows any distance are only tested. So is keeping a leader's days and a clause's from
+  one event to the next, which saves time.
+
 **Warnings**
-- Unless they stop at an error, `check` and `almanac` give a warning that names each event that no
-  day of the campaign matches, and no other event. `check` exits with 0 exactly when there's none.
-  That `find` warns is only tested.
+- Unless they stop at an error, `check` and `almanac` give a warning that names each event that
+  holds on no day of the campaign, and no other event. `check` exits with 0 exactly when there's
+  none. That `find` warns, and what a warning says of a leader, are only tested.
 - If it's found that an event "can never occur", no day from -1,000,000,000 to 1,000,000,000 matches
   it. A day on which it "next occurs" is the first that matches, and if it doesn't occur within so
   many days, none of them matches. The conditions that are blamed are the event's own, and never
@@ -179,11 +276,13 @@ These are proved for every calendar, condition and campaign. Most are about runs
 - That months have the lengths that their leap rules give, and that seasons, the years of a reign,
   cycles, moons' phases and turns of set lengths fall where the file says.
 - Reading the file, its conditions and the command's options, and all the wording and layout.
-- That no input causes a crash, and that a clash within one or two cycles is found quickly.
+- That no input causes a crash, and that long stories, and a clash within one or two cycles, are
+  worked out quickly.
 
 Most of that is tested against a model, which draws campaigns with several calendars anchored to
 each other and walks through their days one by one (src/model.tests). The output of all four
 commands is compared with it, around day 0 and at both ends of the range of days. Its calendars and
-campaigns are small, so test/largest.sh runs the largest through the built program.
+campaigns are small, so the scripts in test/ run the largest through the built program.
 
-**Checked as it runs:** arithmetic that isn't proved to fit, and that a turn has at least one day.
+**Checked as it runs:** arithmetic that isn't proved to fit, that a turn has at least one day, and
+that an event with only `at most` is warned about only if its `when` lines are never met.

@@ -742,3 +742,23 @@ test "neither a picked day nor a leader's occurrence is outside the campaign" wi
     }
   })
 }
+
+const readme: Str = embed "../README.md"
+const uprising: Str = embed "../examples/uprising.txt"
+
+// As the README shows a file or a command.
+fn indented(text: Str) -> Text {
+  text.lines().map(line => if line.is_empty() { "\n" } else { "    {line}\n" }).join("")
+}
+
+test "the README's chain runs as it's shown" with scenarios {
+  file = "examples/uprising.txt"
+  command = each("find {file} Prophecy", "find {file} Riot", "check {file}")
+  expect readme.contains(indented(uprising))
+  with_tool(() => {
+    write_file("uprising.txt", uprising)
+    ran = run_command(command.replace("examples/", ""))
+    shown = "$ omens {command}\n{ran.stdout}{ran.stderr.replace("uprising.txt", file)}"
+    expect readme.contains("{indented(shown)}\n")
+  })
+}

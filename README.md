@@ -214,7 +214,7 @@ Outside the campaign, `date` never shows an event that has any of these lines.
 
 Every command works out the whole story as it reads the file. In the longest campaign, a chain of a
 hundred events with a million occurrences each takes about 5 seconds and 400 MB. Gaps in turns, or a
-weekday for each event, make that 10 to 30 seconds. If each has a different `when`, each can take
+weekday for each event, make that 10 to 40 seconds. If each has a different `when`, each can take
 about as long as an ordinary event with that `when` does in `check`.
 
 ## What's proved, and what's tested

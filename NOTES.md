@@ -1,7 +1,12 @@
 # Notes
 
 ## Open questions
-None.
+- **How should a day be written when a restoration repeats a date?** If Ann's last day is 9 Frost,
+  year 5 of Ann, and she returns on 5 Frost some years later, then 5 to 9 Frost come twice in her
+  year 5. That would break rule 1. For now such a date means the first day that had it, and just the
+  days that would repeat one are written with the calendar's own year, as in `5 Frost 409`. She
+  still reigns on them, and her other days are numbered as the ticket says. The other ways are to
+  refuse the file, or to have her return in year 6.
 
 ## Rules that must always hold
 1. Every day converts to each calendar and back unchanged.
@@ -19,6 +24,9 @@ None.
     leader was picked by an occurrence that `find` lists for that leader.
 11. Every picked day is announced, in exactly one turn, unless `at most` is used up.
 12. An event never occurs more often than its `at most` allows.
+13. A condition that names a ruler holds on just the days on which they reign.
+14. A file in which nobody reigns twice gets the same answers as before there were restorations, and
+    as quickly.
 
 ## Other rules
 - Every calendar has a year 0 and negative years, and its leap rules apply to them too.
@@ -30,9 +38,11 @@ None.
   every year is written with no number.
 - A calendar needs a month that has at least one day in every year, which may be a leap day.
 - Before the first reign and in an interregnum, dates have the calendar's own year. A date that
-  names a ruler is refused if it's outside that reign, and the last reign never ends.
-- A reign's second year begins at the calendar's next new year, and not on the anniversary of the
-  accession.
+  names a ruler is refused if it's in none of their reigns, and the last reign never ends.
+- A ruler's year goes up at the calendar's new year, and not on the anniversary of the accession.
+- A ruler may reign any number of times, but not twice in a row. They return in the year number of
+  their last day on the throne, even if it's on a new year's day.
+- A ruler is written as in their first `reign` line, and only there does the name need its capital.
 - A season that begins on a leap day begins on the next day in other years.
 - A moon is exactly full or new at noon on the day that the file gives. It's new, full or at a
   quarter only on the one day in which that moment falls. So its period is at least 4 days, and it

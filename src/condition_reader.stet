@@ -144,7 +144,10 @@ fn named_days(realm: Kingdom, name: Str) -> Condition {
       first = realm.seasons[index].first
       between(realm, first, seasons.next_start(realm.seasons, first))
     }
-    :reign(index) => during(realm.reigns.all[index].first, realm.reigns.last_day_of(index))
+    :ruler(index) => {
+      reign = realm.reigns.rulers[index].reigns[0]
+      during(realm.reigns.all[reign].first, realm.reigns.last_day_of(reign))
+    }
   }
 }
 

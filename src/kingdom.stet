@@ -7,7 +7,7 @@ import ./tokens { Tokens, name_key, problem }
 import ./week { Week }
 
 // What a name stands for in a kingdom, as an index into the list of those things.
-pub type Meaning = month(Int) | weekday(Int) | season(Int) | reign(Int)
+pub type Meaning = month(Int) | weekday(Int) | season(Int) | ruler(Int)
 
 // The names that a kingdom has defined, whatever their case.
 pub type Names { meanings: Map<Text, Meaning> }
@@ -138,7 +138,7 @@ fn Kingdom.plain_day(self, date: Date) -> Day {
 fn Kingdom.regnal_day(self, ruler: Str, date: Date) -> Day {
   claim if succeeds {
     @reigns.date_of(@calendar, result) is some(regnal)
-      and @names.get(ruler) == :reign(regnal.reign)
+      and @names.get(ruler) == :ruler(regnal.ruler)
       and regnal.date == date
       and @calendar.date_of(result).month == date.month
       and @calendar.date_of(result).day == date.day
@@ -146,16 +146,16 @@ fn Kingdom.regnal_day(self, ruler: Str, date: Date) -> Day {
 
   claim every day: Day {
     if @reigns.date_of(@calendar, day) is some(regnal)
-        and @names.get(ruler) == :reign(regnal.reign)
+        and @names.get(ruler) == :ruler(regnal.ruler)
         and regnal.date == date {
       succeeds and result == day
     }
   }
 
-  some(:reign(reign)) =
+  some(:ruler(index)) =
     @names.get(ruler) else fail problem("{@name} has no ruler called \"{ruler}\"")
 
-  regnal = RegnalDate { reign, date }
+  regnal = RegnalDate { ruler: index, date }
   found = @reigns.day_of(@calendar, regnal)
   proof reigns.date_converts_back(@reigns, @calendar, regnal)
   prove every day: Day {
@@ -166,7 +166,8 @@ fn Kingdom.regnal_day(self, ruler: Str, date: Date) -> Day {
 
   if found is some(day) { return day }
 
-  day = @plain_day(@reigns.plain_date(@calendar, regnal) else panic("a written year is small"))
+  reign = @reigns.rulers[index].reigns[0]
+  day = @plain_day(@reigns.plain_date(reign, date) else panic("a written year is small"))
   fail problem("that date isn't in the reign of {ruler}. It's {@date_text(day)}")
 }
 
@@ -175,7 +176,7 @@ pub spec fn Kingdom.is_date_of(self, written: WrittenDate, day: Day) -> Bool {
   date = @calendar.date_of(day)
   is_year_right = match written.ruler {
     some(ruler) => @reigns.date_of(@calendar, day) is some(regnal)
-      and @names.get(ruler) == :reign(regnal.reign)
+      and @names.get(ruler) == :ruler(regnal.ruler)
       and regnal.date.year == written.year
     none => date.year == written.year
   }
@@ -232,7 +233,7 @@ pub fn Kingdom.day_of(self, written: WrittenDate) -> Day {
 // Returns the ruler's name and the year of the reign, or none if nobody reigns.
 pub fn Kingdom.regnal_year(self, day: Day) -> (Text, Int)? {
   regnal = try @reigns.date_of(@calendar, day)
-  (try @reigns.all[regnal.reign].ruler, regnal.date.year)
+  (@reigns.rulers[regnal.ruler].name, regnal.date.year)
 }
 
 // A day's date in full, with its weekday and its ruler if it has them.
@@ -278,9 +279,7 @@ pub spec fn Kingdom.is_well_named(self) -> Bool {
     and (if @week is some(own) {
       every at, name in own.names { @names.get(name) == :weekday(at) }
     })
-    and every at, reign in @reigns.all {
-      if reign.ruler is some(ruler) { @names.get(ruler) == :reign(at) }
-    }
+    and every at, ruler in @reigns.rulers { @names.get(ruler.name) == :ruler(at) }
 }
 
 // The date that's written for any day is accepted, and is taken for that same day. This is only

@@ -1,5 +1,4 @@
 import ./calendar { Leap, Month }
-import ./reigns { Reign }
 import ./tokens { Problem }
 
 // A common year has 11 days, and an even one 13. Ann reigns from day 12 to day 29.
@@ -16,10 +15,12 @@ fn sample() -> Kingdom {
   var names = Names(), rulers = Reigns()
   for at, month in months { names.define(month.name, :month(at)) }
   for at, name in week.names { names.define(name, :weekday(at)) }
-  names.define("Ann II", :reign(0))
-  expect rulers.add(Reign { ruler: "Ann II", first: 12 })
-  expect rulers.add(Reign { ruler: none, first: 30 })
-  Kingdom { name: "Vale", names, calendar: Frozen.of(Calendar.new(months)), week, reigns: rulers }
+  counter = Frozen.of(Calendar.new(months))
+  ann = rulers.add_ruler("Ann II")
+  names.define("Ann II", :ruler(ann))
+  expect rulers.add(counter, ann, 12)
+  expect rulers.add(counter, none, 30)
+  Kingdom { name: "Vale", names, calendar: counter, week, reigns: rulers }
 }
 
 fn day_written(text: Str) -> Day {

@@ -5,7 +5,6 @@ import ./days { Day }
 import ./kingdom { Kingdom, Names, WrittenDate, read_date, read_day_and_month }
 import ./leap { Interval, LeapYears }
 import ./outline { Block }
-import ./reigns { Reign }
 import ./seasons { Season }
 import ./tokens { Tokens, problem }
 import ./week { Week }
@@ -199,15 +198,16 @@ fn read_season(edit words: Tokens, edit realm: Kingdom) {
 fn read_reign(edit words: Tokens, edit realm: Kingdom) {
   claim if succeeds and (old realm).is_well_named() { realm.is_well_named() }
 
-  ruler = words.new_name("a ruler")
+  name = words.new_name("a ruler")
+  ruler = realm.reigns.add_ruler(name)
   read_accession(edit words, ruler, edit realm)
-  realm.names.define(ruler, :reign(realm.reigns.all.size - 1))
+  realm.names.define(name, :ruler(ruler))
 }
 
-fn read_accession(edit words: Tokens, take ruler: Text?, edit realm: Kingdom) {
+fn read_accession(edit words: Tokens, ruler: Int?, edit realm: Kingdom) {
   words.need("from")
   first = realm.day_of(read_date(edit words))
-  if not realm.reigns.add(Reign { ruler, first }) {
+  if not realm.reigns.add(realm.calendar, ruler, first) {
     fail problem("a reign has to begin after the one above it")
   }
 }

@@ -3,13 +3,16 @@ import ./samples
 // Ann reigns from 1 February of year 1, and Bo from 1 March of year 3.
 fn two_reigns() -> Reigns {
   var reigns = Reigns()
-  expect reigns.add(Reign { ruler: "Ann", first: 31 })
-  expect reigns.add(Reign { ruler: "Bo", first: 789 })
+  for (name, first) in [("Ann", 31), ("Bo", 789)] {
+    ruler = reigns.add_ruler(name)
+    expect reigns.add(samples.gregorian(), ruler, first)
+  }
+
   reigns
 }
 
-fn regnal(reign: Int, year: Int, month: Int, day: Int) -> RegnalDate {
-  RegnalDate { reign, date: Date { year, month, day } }
+fn regnal(ruler: Int, year: Int, month: Int, day: Int) -> RegnalDate {
+  RegnalDate { ruler, date: Date { year, month, day } }
 }
 
 test "a reign's year 1 ends with the calendar's year" {
@@ -36,5 +39,6 @@ test "a date outside its reign has no day" {
 
 test "a reign has to begin after the one before it" {
   var reigns = two_reigns()
-  expect not reigns.add(Reign { ruler: "Cy", first: each(0, 789) })
+  ruler = reigns.add_ruler("Cy")
+  expect not reigns.add(samples.gregorian(), ruler, each(0, 789))
 }

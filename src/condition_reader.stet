@@ -130,7 +130,7 @@ fn monthdays(realm: Kingdom, number: Int) -> Condition {
   fail problem("no month of {realm.name} ever has a day {number}")
 }
 
-// The days of a month, a festival, a weekday, a season or a reign.
+// The days of a month, a festival, a weekday, a season or a ruler.
 fn named_days(realm: Kingdom, name: Str) -> Condition {
   meaning = realm.names.get(name) else fail problem("{realm.name} has nothing called \"{name}\"")
   match meaning {
@@ -144,10 +144,7 @@ fn named_days(realm: Kingdom, name: Str) -> Condition {
       first = realm.seasons[index].first
       between(realm, first, seasons.next_start(realm.seasons, first))
     }
-    :ruler(index) => {
-      reign = realm.reigns.rulers[index].reigns[0]
-      during(realm.reigns.all[reign].first, realm.reigns.last_day_of(reign))
-    }
+    :ruler(index) => :fact(:reigning(realm.reigns, index))
   }
 }
 

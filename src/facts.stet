@@ -3,6 +3,7 @@ import ./beat { Beat }
 import ./calendar { Calendar }
 import ./day_set { DaySet }
 import ./days { Day, are_in_step, last_day }
+import ./reigns { Reigns }
 import ./seasons { Anniversary, anniversary_of }
 import ./week { Week }
 
@@ -12,7 +13,8 @@ pub type Fact =
   | reached(Frozen<Calendar>, Anniversary)  // It's this date, or later in the same year.
   | monthday(Frozen<Calendar>, Int)         // It's this day of a month, and not of a festival.
   | weekday(Frozen<Calendar>, Weekday)
-  | listed(Frozen<DaySet>)  // It's one of these days.
+  | listed(Frozen<DaySet>)         // It's one of these days.
+  | reigning(Frozen<Reigns>, Int)  // This ruler is on the throne.
 
 pub data Weekday { week: Week, index: Int } where 0 <= index < week.names.size
 
@@ -29,6 +31,7 @@ pub spec fn Fact.holds(self, day: Day) -> Bool {
     :weekday(calendar, wanted) =>
       not calendar.is_outside_week(day) and wanted.week.position(calendar, day) == wanted.index
     :listed(listed) => listed.has(day)
+    :reigning(reigns, ruler) => reigns.is_reigning(ruler, day)
   }
 }
 
@@ -65,6 +68,10 @@ pub fn Fact.stretch(self, day: Day) -> Stretch {
       (holds, until) = listed.stretch(day)
       Stretch { holds, until }
     }
+    :reigning(reigns, ruler) => {
+      (holds, until) = reigns.stretch(ruler, day)
+      Stretch { holds, until }
+    }
   }
 }
 
@@ -92,7 +99,7 @@ pub fn Fact.period(self) -> Int? {
   claim if result is some(period) { period > 0 }
 
   match self {
-    :since(_) | :listed(_) => none
+    :since(_) | :listed(_) | :reigning(_, _) => none
     :beat(beat) => beat.repeats_after()
     :reached(calendar, _) | :monthday(calendar, _) => calendar.period()
     :weekday(calendar, wanted) => {
@@ -107,7 +114,7 @@ pub proof fn fact_repeats(fact: Fact, period: Int, a: Day, b: Day) {
   claim fact.holds(a) == fact.holds(b)
 
   match fact {
-    :since(_) | :listed(_) => {}
+    :since(_) | :listed(_) | :reigning(_, _) => {}
     :beat(steady) => beat.beat_repeats(steady, a, b)
     :reached(counter, _) | :monthday(counter, _) =>
       calendar.dates_repeat(counter, a, b, (b - a) / period)

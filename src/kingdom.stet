@@ -39,7 +39,7 @@ pub data Kingdom {
   calendar: Frozen<Calendar>,
   week: Week? = none,
   seasons: List<Season> = [],
-  reigns: Reigns = Reigns(),
+  reigns: Frozen<Reigns> = Frozen.of(Reigns()),
 }
 
 // A date as it's written, before its names are looked up.

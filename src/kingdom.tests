@@ -20,7 +20,7 @@ fn sample() -> Kingdom {
   names.define("Ann II", :ruler(ann))
   expect rulers.add(counter, ann, 12)
   expect rulers.add(counter, none, 30)
-  Kingdom { name: "Vale", names, calendar: counter, week, reigns: rulers }
+  Kingdom { name: "Vale", names, calendar: counter, week, reigns: Frozen.of(rulers) }
 }
 
 fn day_written(text: Str) -> Day {

@@ -199,7 +199,7 @@ fn read_reign(edit words: Tokens, edit realm: Kingdom) {
   claim if succeeds and (old realm).is_well_named() { realm.is_well_named() }
 
   name = words.new_name("a ruler")
-  ruler = realm.reigns.add_ruler(name)
+  ruler = realm.reigns.edit_value(reigns => reigns.add_ruler(name))
   read_accession(edit words, ruler, edit realm)
   realm.names.define(name, :ruler(ruler))
 }
@@ -207,7 +207,7 @@ fn read_reign(edit words: Tokens, edit realm: Kingdom) {
 fn read_accession(edit words: Tokens, ruler: Int?, edit realm: Kingdom) {
   words.need("from")
   first = realm.day_of(read_date(edit words))
-  if not realm.reigns.add(realm.calendar, ruler, first) {
+  if not realm.reigns.edit_value(reigns => reigns.add(realm.calendar, ruler, first)) {
     fail problem("a reign has to begin after the one above it")
   }
 }

@@ -50,6 +50,26 @@ fn Reigns.reign_on(self, day: Day) -> Int? {
   if begun == 0 { none } else { begun - 1 }
 }
 
+pub spec fn Reigns.is_reigning(self, ruler: Int, day: Day) -> Bool {
+  any at, reign in @all {
+    reign.ruler == ruler and reign.first <= day <= @last_day_of(at)
+  }
+}
+
+// Whether a ruler reigns on a day, and a later day before which that can't change.
+pub fn Reigns.stretch(self, ruler: Int, day: Day) -> (Bool, Int) {
+  claim result.1 > day
+  claim every later: Day {
+    if day <= later < result.1 { @is_reigning(ruler, later) == result.0 }
+  }
+
+  own = @rulers[ruler].reigns
+  ended = own.partition_point(reign => @last_day_of(reign) < day)
+  reign = own.get(ended) else return (false, last_day + 1)
+  first = @all[reign].first
+  if day < first { (false, first) } else { (true, @last_day_of(reign) + 1) }
+}
+
 // Returns none if nobody reigns.
 pub fn Reigns.date_of(self, calendar: Calendar, day: Day) -> RegnalDate? {
   reign = @all[try @reign_on(day)]

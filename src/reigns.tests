@@ -42,3 +42,12 @@ test "a reign has to begin after the one before it" {
   ruler = reigns.add_ruler("Cy")
   expect not reigns.add(samples.gregorian(), ruler, each(0, 789))
 }
+
+test "the search leaps to a ruler's accession, and then to the end of their reign" {
+  reigns = two_reigns()
+  expect reigns.stretch(0, -last_day) == (false, 31)
+  expect reigns.stretch(0, each(31, 788)) == (true, 789)
+  expect reigns.stretch(0, 789) == (false, last_day + 1)
+  expect reigns.stretch(1, each(0, 788)) == (false, 789)
+  expect reigns.stretch(1, each(789, last_day)) == (true, last_day + 1)
+}

@@ -20,11 +20,12 @@ pub fn Names.define(edit self, name: Str, meaning: Meaning) {
     if (old self).get(other) is some(had) { @get(other) == had }
   }
 
-  if @get(name) is not none {
+  key = name_key(name)
+  if @meanings.has(key) {
     fail problem("this calendar already has the name \"{name}\"")
   }
 
-  @meanings[name_key(name)] = meaning
+  @meanings[key] = meaning
 }
 
 pub fn Names.get(self, name: Str) -> Meaning? { @meanings.get(name_key(name)) }
@@ -166,7 +167,8 @@ fn Kingdom.regnal_day(self, ruler: Str, date: Date) -> Day {
 
   if found is some(day) { return day }
 
-  reign = @reigns.rulers[index].reigns[0]
+  named = @reigns.rulers[index]
+  [reign] = named.reigns else fail problem("that date isn't in any reign of {named.name}")
   day = @plain_day(@reigns.plain_date(reign, date) else panic("a written year is small"))
   fail problem("that date isn't in the reign of {ruler}. It's {@date_text(day)}")
 }
@@ -230,7 +232,7 @@ pub fn Kingdom.day_of(self, written: WrittenDate) -> Day {
   day
 }
 
-// Returns the ruler's name and the year of the reign, or none if nobody reigns.
+// Returns the ruler's name and their year, or none if the day has the calendar's own year.
 pub fn Kingdom.regnal_year(self, day: Day) -> (Text, Int)? {
   regnal = try @reigns.date_of(@calendar, day)
   (@reigns.rulers[regnal.ruler].name, regnal.date.year)

@@ -18,8 +18,8 @@ fn sample() -> Kingdom {
   counter = Frozen.of(Calendar.new(months))
   ann = rulers.add_ruler("Ann II")
   names.define("Ann II", :ruler(ann))
-  expect rulers.add(counter, ann, 12)
-  expect rulers.add(counter, none, 30)
+  rulers.add(counter, ann, 12)
+  rulers.add(counter, none, 30)
   Kingdom { name: "Vale", names, calendar: counter, week, reigns: Frozen.of(rulers) }
 }
 

@@ -6,7 +6,7 @@ import ./kingdom { Kingdom, Names, WrittenDate, read_date, read_day_and_month }
 import ./leap { Interval, LeapYears }
 import ./outline { Block }
 import ./seasons { Season }
-import ./tokens { Tokens, problem }
+import ./tokens { Tokens, need_capital, problem }
 import ./week { Week }
 import ./world { World }
 
@@ -198,7 +198,13 @@ fn read_season(edit words: Tokens, edit realm: Kingdom) {
 fn read_reign(edit words: Tokens, edit realm: Kingdom) {
   claim if succeeds and (old realm).is_well_named() { realm.is_well_named() }
 
-  name = words.new_name("a ruler")
+  name = words.name("a ruler")
+  if realm.names.get(name) is some(:ruler(restored)) {
+    read_accession(edit words, restored, edit realm)
+    return
+  }
+
+  need_capital(name)
   ruler = realm.reigns.edit_value(reigns => reigns.add_ruler(name))
   read_accession(edit words, ruler, edit realm)
   realm.names.define(name, :ruler(ruler))
@@ -207,7 +213,7 @@ fn read_reign(edit words: Tokens, edit realm: Kingdom) {
 fn read_accession(edit words: Tokens, ruler: Int?, edit realm: Kingdom) {
   words.need("from")
   first = realm.day_of(read_date(edit words))
-  if not realm.reigns.edit_value(reigns => reigns.add(realm.calendar, ruler, first)) {
-    fail problem("a reign has to begin after the one above it")
+  realm.reigns.edit_value(reigns => reigns.add(realm.calendar, ruler, first)) catch flaw {
+    fail problem(flaw.message)
   }
 }

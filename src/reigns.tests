@@ -5,7 +5,7 @@ fn two_reigns() -> Reigns {
   var reigns = Reigns()
   for (name, first) in [("Ann", 31), ("Bo", 789)] {
     ruler = reigns.add_ruler(name)
-    expect reigns.add(samples.gregorian(), ruler, first)
+    reigns.add(samples.gregorian(), ruler, first)
   }
 
   reigns
@@ -40,7 +40,7 @@ test "a date outside its reign has no day" {
 test "a reign has to begin after the one before it" {
   var reigns = two_reigns()
   ruler = reigns.add_ruler("Cy")
-  expect not reigns.add(samples.gregorian(), ruler, each(0, 789))
+  expect reigns.add(samples.gregorian(), ruler, each(0, 789)) fails :too_early
 }
 
 test "the search leaps to a ruler's accession, and then to the end of their reign" {

@@ -145,14 +145,18 @@ pub fn Tokens.name(edit self, what: Str) -> Text {
   @all[first..@at].join(" ")
 }
 
-// Takes a name that's being defined. Keywords are in lower case, so it can't be mistaken for one.
+// Takes a name that's being defined.
 pub fn Tokens.new_name(edit self, what: Str) -> Text {
   name = @name(what)
+  need_capital(name)
+  name
+}
+
+// Keywords are in lower case, so a name that passes can't be mistaken for one.
+pub fn need_capital(name: Str) {
   if name[0] is 'a'..='z' {
     fail problem("the name \"{name}\" has to begin with a capital")
   }
-
-  name
 }
 
 test "a name runs until a number, a mark or a joining word" {

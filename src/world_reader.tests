@@ -76,6 +76,16 @@ test "a mistake in a calendar is reported with its line" {
       "year 1 would begin more than 1,000,000,000 days from day 0",
     ),
     ("reign Bo from 1 A 5", "a reign has to begin after the one above it"),
+    ("reign bo from 1 A 6", "the name \"bo\" has to begin with a capital"),
+    ("reign A from 1 A 6", "this calendar already has the name \"A\""),
+    ("reign F from 1 A 6", "this calendar already has the name \"F\""),
+    ("reign TWO from 1 A 6", "this calendar already has the name \"TWO\""),
+    ("reign Dry from 1 A 6", "this calendar already has the name \"Dry\""),
+    ("season Ann from 2 A", "this calendar already has the name \"Ann\""),
+    (
+      "reign ANN from 1 A 6",
+      "a ruler can't reign twice in a row: put another ruler or an interregnum between",
+    ),
   )
   start = "calendar K\n week One, Two\n month A 3 days\n festival F\n season Dry from 1 A\n"
   expect read_world("{start} reign Ann from 1 A 5\n {line}") fails LineProblem { line: 7, message }

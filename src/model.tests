@@ -87,10 +87,10 @@ fn Model.draw_calendar_term(self, edit rng: Rng) -> Term {
   days = realm.days
   known = one_of(edit rng, days)
   place = "in {realm.name}"
-  match (rng.below(6), known.weekday, known.season, known.reign) {
+  match (rng.below(6), known.weekday, known.season, known.ruler) {
     (0, some(name), _, _) => term("{name} {place}", at => days[at].weekday == name)
     (1, _, some(name), _) => term("{name} {place}", at => days[at].season == name)
-    (2, _, _, some((name, _))) => term("{name} {place}", at => days[at].reign?.0 == name)
+    (2, _, _, some(name)) => term("{name} {place}", at => days[at].ruler == name)
     (3, _, _, _) => term("{known.in_year} {place}", at => days[at].in_year == known.in_year)
     (4, _, _, _) if known.day <= realm.last_monthday => term(
       "monthday {known.day} {place}",

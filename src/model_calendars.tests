@@ -21,7 +21,8 @@ pub data Known {
   is_festival: Bool,
   season: Text?,
   weekday: Text? = none,
-  reign: (Text, Int)? = none,
+  ruler: Text? = none,
+  reign: (Text, Int)? = none,  // the ruler and their year, if the date is written with those
 }
 
 pub fn Known.plain_text(self) -> Text { "{@in_year} {@year}" }
@@ -188,18 +189,43 @@ pub fn day_words(edit rng: Rng, era: Era, realms: [Realm], at: Int) -> Text {
   "{if rng.below(2) == 0 { known.text() } else { known.plain_text() }} in {realm.name}"
 }
 
+// The last accession is more than a year before the window ends.
 fn draw_reigns(edit rng: Rng, edit realm: Realm) {
+  rulers = some_of(edit rng, ruler_names, 1, 4)
+  longest = one_of(edit rng, [3, 20, 20])
   var first = rng.below(60)
-  for ruler in some_of(edit rng, ruler_names, 0, 4) {
-    is_vacant = rng.below(4) == 0
-    accession = copy realm.days[first]
-    heading = if is_vacant { "interregnum" } else { "reign {ruler}" }
-    realm.block.add("  {heading} from {accession.text()}\n")
+  for _ in 0..rng.below(one_of(edit rng, [5, 40])) {
+    if first >= window_size - 45 { break }
+
+    drawn = one_of(edit rng, rulers)
+    is_vacant = rng.below(4) == 0 or realm.days[first].ruler == drawn
+    has_reigned = realm.days.any(day => day.ruler == drawn)
+    name = if has_reigned and rng.below(2) == 0 { drawn.lower_ascii() } else { drawn }
+    heading = if is_vacant { "interregnum" } else { "reign {name}" }
+    realm.block.add("  {heading} from {realm.days[first].text()}\n")
     for edit day in realm.days[first..] {
-      day.reign = if is_vacant { none } else { (ruler, day.year - accession.year + 1) }
+      day.ruler = if is_vacant { none } else { drawn }
     }
 
-    first += between(edit rng, 1, 20)
+    count_years(edit realm.days)
+    first += between(edit rng, 1, longest)
+  }
+}
+
+// A ruler's year goes up at each new year that they see in on the throne. A day is written in that
+// year unless an earlier one already was.
+fn count_years(edit days: List<Known>) {
+  var years = Map<Text, Int>(), used = Set<(Text, Int, Text)>()
+  for at in 0..days.size {
+    days[at].reign = none
+    ruler = days[at].ruler else continue
+    is_new_year = at > 0 and days[at - 1].ruler == ruler and days[at - 1].year != days[at].year
+    year = (years.get(ruler) else 1) + Int(is_new_year)
+    years[ruler] = year
+
+    date = (ruler, year, days[at].in_year)
+    if not used.has(date) { days[at].reign = (ruler, year) }
+    used.add(date)
   }
 }
 

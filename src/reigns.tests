@@ -37,6 +37,39 @@ test "a date outside its reign has no day" {
   expect two_reigns().day_of(samples.gregorian(), date) is none
 }
 
+// Ann's first reign is 20 February to 10 March of a common year, and her others are in leap years.
+test "a ruler who returns early in the year loses only the dates that they've really had" {
+  earth = samples.gregorian()
+  var reigns = Reigns()
+  ann = reigns.add_ruler("Ann")
+  for (year, month, day, is_hers) in [
+    (1, 1, 20, true),
+    (1, 2, 11, false),
+    (4, 0, 5, true),
+    (4, 0, 7, false),
+    (8, 1, 19, true),
+  ] {
+    first = earth.day_of(Date { year, month, day }) else panic("the date exists")
+    reigns.add(earth, if is_hers { ann } else { none }, first)
+  }
+
+  (year, month, day, own_year) = each(
+    (4, 0, 5, some(1)),
+    (8, 1, 19, some(1)),
+    (8, 1, 20, none),
+    (8, 1, 28, none),
+    (8, 1, 29, some(1)),
+    (8, 2, 10, none),
+    (8, 2, 11, some(1)),
+    (9, 1, 20, some(2)),
+  )
+  found = earth.day_of(Date { year, month, day }) else panic("the date exists")
+  expect reigns.date_of(earth, found) == own_year.map(own => regnal(ann, own, month, day))
+  if own_year is some(own) {
+    expect reigns.day_of(earth, regnal(ann, own, month, day)) == found
+  }
+}
+
 test "a reign has to begin after the one before it" {
   var reigns = two_reigns()
   ruler = reigns.add_ruler("Cy")

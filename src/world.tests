@@ -1,5 +1,6 @@
 // Dates as a user gives and sees them, in drawn calendars that are anchored to each other.
 import random
+import ./condition_reader { event_or_condition }
 import ./model_calendars { Era, Known, Realm, draw_realms, one_of, window_size }
 import ./outline { LineProblem }
 import ./tokens { Problem }
@@ -127,6 +128,20 @@ test "a date that's changed in one part is its own day, or is refused" (seed: u6
           some(day) => expect day_named(world, text) == day
           none => expect day_named(world, text) fails Problem { .. }
         }
+      }
+    }
+  }
+}
+
+test "a condition that names a ruler holds on just the days of their reigns" (seed: u64, era: Era) {
+  var rng = random.new(seed)
+  realms = draw_realms(edit rng, era)
+  world = world_of(realms)
+  for realm in realms {
+    for ruler in Set.of(realm.days.filter_map(known => known.ruler)) {
+      reigning = event_or_condition(world, "{ruler} in {realm.name}").condition()
+      for at, known in realm.days {
+        expect reigning.stretch(era.first_day + at).holds == (known.ruler == ruler)
       }
     }
   }

@@ -138,7 +138,7 @@ fn Kingdom.plain_day(self, date: Date) -> Day {
 
 fn Kingdom.regnal_day(self, ruler: Str, date: Date) -> Day {
   claim if succeeds {
-    @reigns.date_of(@calendar, result) is some(regnal)
+    @reigns.court_date(@calendar, result) is some(regnal)
       and @names.get(ruler) == :ruler(regnal.ruler)
       and regnal.date == date
       and @calendar.date_of(result).month == date.month
@@ -146,9 +146,11 @@ fn Kingdom.regnal_day(self, ruler: Str, date: Date) -> Day {
   }
 
   claim every day: Day {
-    if @reigns.date_of(@calendar, day) is some(regnal)
+    if @reigns.court_date(@calendar, day) is some(regnal)
         and @names.get(ruler) == :ruler(regnal.ruler)
-        and regnal.date == date {
+        and regnal.date == date
+        and @reigns.counts_years(@calendar)
+        and not @reigns.is_repeat(@calendar, day) {
       succeeds and result == day
     }
   }
@@ -156,16 +158,7 @@ fn Kingdom.regnal_day(self, ruler: Str, date: Date) -> Day {
   some(:ruler(index)) =
     @names.get(ruler) else fail problem("{@name} has no ruler called \"{ruler}\"")
 
-  regnal = RegnalDate { ruler: index, date }
-  found = @reigns.day_of(@calendar, regnal)
-  proof reigns.date_converts_back(@reigns, @calendar, regnal)
-  prove every day: Day {
-    if @reigns.date_of(@calendar, day) == regnal { found == day }
-  } by {
-    reigns.day_converts_back(@reigns, @calendar, day)
-  }
-
-  if found is some(day) { return day }
+  if @reigns.day_of(@calendar, RegnalDate { ruler: index, date }) is some(day) { return day }
 
   named = @reigns.rulers[index]
   [reign] = named.reigns else fail problem("that date isn't in any reign of {named.name}")
@@ -177,7 +170,7 @@ fn Kingdom.regnal_day(self, ruler: Str, date: Date) -> Day {
 pub spec fn Kingdom.is_date_of(self, written: WrittenDate, day: Day) -> Bool {
   date = @calendar.date_of(day)
   is_year_right = match written.ruler {
-    some(ruler) => @reigns.date_of(@calendar, day) is some(regnal)
+    some(ruler) => @reigns.court_date(@calendar, day) is some(regnal)
       and @names.get(ruler) == :ruler(regnal.ruler)
       and regnal.date.year == written.year
     none => date.year == written.year
@@ -206,11 +199,19 @@ spec fn Kingdom.is_complete(self, written: WrittenDate) -> Bool {
       and not @calendar.ever_has(index, 2))
 }
 
+// Whether it's a whole date of `day`, and of no earlier one.
+spec fn Kingdom.means(self, written: WrittenDate, day: Day) -> Bool {
+  @is_date_of(written, day)
+    and @is_complete(written)
+    and (written.ruler is none
+      or (@reigns.counts_years(@calendar) and not @reigns.is_repeat(@calendar, day)))
+}
+
 // Fails unless the date exists, and falls on the weekday that was written, if any.
 pub fn Kingdom.day_of(self, written: WrittenDate) -> Day {
   claim if succeeds { @is_date_of(written, result) and @is_complete(written) }
   claim every day: Day {
-    if @is_date_of(written, day) and @is_complete(written) { succeeds and result == day }
+    if @means(written, day) { succeeds and result == day }
   }
 
   prove every day: Day {
@@ -240,7 +241,7 @@ pub fn Kingdom.regnal_year(self, day: Day) -> (Text, Int)? {
 
 // A day's date in full, with its weekday and its ruler if it has them.
 fn Kingdom.written(self, day: Day) -> WrittenDate {
-  claim if @is_well_named() { @is_date_of(result, day) and @is_complete(result) }
+  claim if @is_well_formed() { @means(result, day) }
 
   proof calendar.day_is_in_its_month(@calendar, day)
   date = @calendar.date_of(day)
@@ -275,9 +276,11 @@ pub fn Kingdom.date_text(self, day: Day) -> Text {
   "{weekday}{day_and_month_text(date.day, date.month)}{year}"
 }
 
-// Each name that a date can have stands for the month, the weekday or the ruler that it names.
-pub spec fn Kingdom.is_well_named(self) -> Bool {
+// Each name that a date can have stands for the month, the weekday or the ruler that it names, and
+// the rulers' years follow their rule.
+pub spec fn Kingdom.is_well_formed(self) -> Bool {
   @names.has_months(@calendar.months)
+    and @reigns.counts_years(@calendar)
     and (if @week is some(own) {
       every at, name in own.names { @names.get(name) == :weekday(at) }
     })
@@ -287,7 +290,7 @@ pub spec fn Kingdom.is_well_named(self) -> Bool {
 // The date that's written for any day is accepted, and is taken for that same day. This is only
 // here for its claim, which a lemma couldn't make without showing that `day_of` never panics.
 pub fn written_date_converts_back(realm: Kingdom, day: Day) -> Bool {
-  claim if realm.is_well_named() { succeeds and result }
+  claim if realm.is_well_formed() { succeeds and result }
 
   realm.day_of(realm.written(day)) == day
 }

@@ -12,7 +12,7 @@ import ./world { World }
 
 // `world` has the calendars above this one, which its anchor may name.
 pub fn read_kingdom(world: World, take name: Text, block: Block) -> Kingdom {
-  claim if succeeds { result.is_well_named() }
+  claim if succeeds { result.is_well_formed() }
 
   block.allow(["month", "festival", "leap", "week", "anchor", "season", "reign", "interregnum"])
 
@@ -30,7 +30,7 @@ pub fn read_kingdom(world: World, take name: Text, block: Block) -> Kingdom {
   }
 
   for line in block.body {
-    invariant realm.is_well_named()
+    invariant realm.is_well_formed()
 
     match line.keyword {
       "season" => line.read((edit words) => read_season(edit words, edit realm))
@@ -131,12 +131,12 @@ fn read_listed_years(edit words: Tokens) -> LeapYears {
 
 // "Sunday, Moonday, Marketday"
 fn read_week(edit words: Tokens, edit realm: Kingdom) {
-  claim if succeeds and (old realm).is_well_named() { realm.is_well_named() }
+  claim if succeeds and (old realm).is_well_formed() { realm.is_well_formed() }
 
   var names: List<Text> = [words.new_name("a weekday")]
   while words.eat(",") { names.push(words.new_name("a weekday")) }
   for at, name in names {
-    invariant if (old realm).is_well_named() { realm.is_well_named() }
+    invariant if (old realm).is_well_formed() { realm.is_well_formed() }
     invariant every done in 0..at { realm.names.get(names[done]) == :weekday(done) }
 
     realm.names.define(name, :weekday(at))
@@ -147,7 +147,8 @@ fn read_week(edit words: Tokens, edit realm: Kingdom) {
 
 // "Moonday, 1 Frost 412 is day 0", or "1 Ebb 88 is 3 Thaw 412 in Averon".
 fn read_anchor(edit words: Tokens, world: World, edit realm: Kingdom) {
-  claim if succeeds and (old realm).is_well_named() { realm.is_well_named() }
+  proved require realm.reigns.all.is_empty()
+  claim if succeeds and (old realm).is_well_formed() { realm.is_well_formed() }
 
   written = read_date(edit words)
   if written.ruler is not none { fail problem("an anchor needs the calendar's own year") }
@@ -158,8 +159,9 @@ fn read_anchor(edit words: Tokens, world: World, edit realm: Kingdom) {
 // Moves the calendar and its week, so that what's written is the date of `day`.
 fn anchor(edit realm: Kingdom, written: WrittenDate, day: Day) {
   require written.ruler is none
+  proved require realm.reigns.all.is_empty()  // They would move with the calendar.
   claim if succeeds { realm.is_date_of(written, day) }
-  claim if succeeds and (old realm).is_well_named() { realm.is_well_named() }
+  claim if succeeds and (old realm).is_well_formed() { realm.is_well_formed() }
 
   place = realm.anniversary(written.day, written.month)
   date = Date { year: written.year, month: place.month, day: place.day }
@@ -180,7 +182,7 @@ fn anchor(edit realm: Kingdom, written: WrittenDate, day: Day) {
 
 // "Winter from 1 Frost"
 fn read_season(edit words: Tokens, edit realm: Kingdom) {
-  claim if succeeds and (old realm).is_well_named() { realm.is_well_named() }
+  claim if succeeds and (old realm).is_well_formed() { realm.is_well_formed() }
 
   name = words.new_name("a name")
   words.need("from")
@@ -196,7 +198,7 @@ fn read_season(edit words: Tokens, edit realm: Kingdom) {
 
 // "Aldric II from 3 Thaw 400"
 fn read_reign(edit words: Tokens, edit realm: Kingdom) {
-  claim if succeeds and (old realm).is_well_named() { realm.is_well_named() }
+  claim if succeeds and (old realm).is_well_formed() { realm.is_well_formed() }
 
   name = words.name("a ruler")
   if realm.names.get(name) is some(:ruler(restored)) {

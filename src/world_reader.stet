@@ -15,7 +15,7 @@ import ./beat
 
 pub fn read_world(text: Str) -> World {
   claim if succeeds {
-    every _, realm in result.kingdoms { realm.is_well_named() }
+    every _, realm in result.kingdoms { realm.is_well_formed() }
   }
 
   var world = World {}, listings = Listings()

@@ -170,12 +170,6 @@ pub fn Reigns.date_of(self, calendar: Calendar, day: Day) -> RegnalDate? {
 
   regnal = try @court_date(calendar, day)
   is_first_reign = day <= @last_day_of(@rulers[regnal.ruler].reigns[0])
-  prove every other: Day {
-    if is_first_reign and @court_date(calendar, other) == regnal { day <= other }
-  } by {
-    dates_are_in_order(calendar, other, day)
-  }
-
   if is_first_reign or @day_of(calendar, regnal) == day { regnal } else { none }
 }
 

@@ -217,6 +217,8 @@ pub fn Reigns.day_of(self, calendar: Calendar, regnal: RegnalDate) -> Day? {
     dates_are_in_order(calendar, a, b)
   }
 
+  if own is [only] { return @day_by(calendar, only, regnal) }
+
   // A ruler's years never go down, so the reigns that have this one are next to each other.
   var next = own.partition_point(reign => @last_year(calendar, reign) < year)
   while own.get(next) is some(reign) and @first_year(calendar, reign) <= year {
@@ -238,7 +240,7 @@ pub fn Reigns.day_of(self, calendar: Calendar, regnal: RegnalDate) -> Day? {
 
 // Returns the day that has this date, in `reign` or in another whose years are counted alike.
 fn Reigns.day_by(self, counter: Calendar, reign: Int, regnal: RegnalDate) -> Day? {
-  require 0 <= reign < @all.size
+  proved require 0 <= reign < @all.size and @all[reign].ruler == regnal.ruler
   claim every day: Day {
     (result == day)
       == (@court_date(counter, day) == regnal
@@ -255,6 +257,8 @@ fn Reigns.day_by(self, counter: Calendar, reign: Int, regnal: RegnalDate) -> Day
   }
 
   day = try dated
+  if @all[reign].first <= day <= @last_day_of(reign) { return day }
+
   found = @all[try @reign_on(day)]
   if found.ruler == regnal.ruler and found.years_before == @all[reign].years_before {
     day

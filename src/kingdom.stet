@@ -242,6 +242,10 @@ pub fn Kingdom.regnal_year(self, day: Day) -> (Text, Int)? {
 // A day's date in full, with its weekday and its ruler if it has them.
 fn Kingdom.written(self, day: Day) -> WrittenDate {
   claim if @is_well_formed() { @means(result, day) }
+  claim if @is_well_formed() {
+    (result.ruler is none)
+      == (@reigns.court_date(@calendar, day) is none or @reigns.is_repeat(@calendar, day))
+  }
 
   proof calendar.day_is_in_its_month(@calendar, day)
   date = @calendar.date_of(day)

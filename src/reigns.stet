@@ -189,6 +189,9 @@ pub fn Reigns.day_of(self, calendar: Calendar, regnal: RegnalDate) -> Day? {
 
   own = (try @rulers.get(regnal.ruler)).reigns
   year = regnal.date.year
+
+  // The search relies on these: the reigns are in order of year, a day with this date is in one
+  // that has its year, and an earlier calendar year has earlier days.
   prove if @counts_years(calendar) {
     every i in 0..own.size {
       every j in i + 1..own.size { @leads_to(calendar, own[i], own[j]) }
@@ -217,6 +220,7 @@ pub fn Reigns.day_of(self, calendar: Calendar, regnal: RegnalDate) -> Day? {
     dates_are_in_order(calendar, a, b)
   }
 
+  // Most rulers reign once, and need no search.
   if own is [only] { return @day_by(calendar, only, regnal) }
 
   // A ruler's years never go down, so the reigns that have this one are next to each other.

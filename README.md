@@ -106,7 +106,7 @@ a date and its calendar: `3 Sun 412 in Vale`, `Lamps 412 in Vale` or
 |-|-|
 | `Pale is full`, `Pale is not new` | in a phase: new, waxing crescent, first quarter, waxing gibbous, full, waning gibbous, last quarter or waning crescent |
 | `Fair` | on the days of a cycle |
-| `Winter in Vale` | in a season, a month, a festival or a reign, or on a weekday |
+| `Winter in Vale` | in a season, a month, a festival or any of a ruler's reigns, or on a weekday |
 | `3 Sun in Vale` | on that date in each year that has it |
 | `monthday 1 in Vale` | on that day of each month, but not of a festival. It's refused unless some month has that day in some year |
 | `on DAY`, `before DAY`, `after DAY` | as it says, and here `turn 3` means the whole turn |
@@ -129,6 +129,51 @@ Days run from -1,000,000,000 to 1,000,000,000. A campaign lasts at most 10,000,0
 before the very last. A year, a moon's period or a cycle lasts at most 1,000,000 days. A calendar's
 year 1 has to begin on one of the days, and its leap rules have to repeat within 5,000,000 months
 and festivals.
+
+## Restorations
+
+A ruler may reign any number of times, with another ruler or an interregnum in between. Two reigns
+in a row for one ruler are refused. Case and spacing don't matter, and the name is written as in
+their first `reign` line. This is [examples/restoration.txt](examples/restoration.txt):
+
+    calendar Vale
+      week Workday, Marketday, Restday
+      month Frost 30 days
+      festival Lamps
+      month Sun 30 days
+      reign Ann from 3 Frost 400
+      reign Bran from 10 Frost 404
+      reign Ann from 20 Sun 409
+
+    campaign The Restoration
+      start 1 Frost 404 in Vale
+      turns 7 of 61 days
+
+The court doesn't count the years of exile. A returning ruler picks up at the year number of their
+last day on the throne, and it goes up at each new year. Ann's last day is 9 Frost, year 5 of Ann,
+so she returns in her year 5. The condition `Ann in Vale` covers all of her reigns:
+
+    $ omens find examples/restoration.txt Ann in Vale
+    Turn 1: Workday, 1 Frost, year 5 of Ann (9 days)
+    Turn 6: Marketday, 20 Sun, year 5 of Ann (72 days, into turn 7)
+
+    $ omens date examples/restoration.txt 1 Frost 410 in Vale
+    Day 24949, in turn 7
+      Vale  Workday, 1 Frost, year 6 of Ann (the year 410)
+
+A date that names a ruler may be in any of their reigns, and is refused if it's in none:
+
+    $ omens date examples/restoration.txt Lamps, year 5 of Ann in Vale
+    omens: that date isn't in any reign of Ann
+
+**No two days share a date.** If Ann returned on 5 Frost 409, then 5 to 9 Frost would come twice in
+her year 5. Such a date means the first day that had it, so just those five days of 409 are written
+with the calendar's own year, as in `5 Frost 409`, and that's how you name them too. `Ann in Vale`
+still holds on them, and the next day is 10 Frost, year 5 of Ann.
+
+A file with a million reigns takes about a second to read. A date is slower if its ruler keeps one
+year number through thousands of the calendar's years, by never reigning over a new year, since each
+of those may be tried. Ten thousand such years and as many dates take up to about 7 seconds.
 
 ## Story events
 
@@ -222,8 +267,12 @@ about as long as an ordinary event with that `when` does in `check`.
 These are proved for every calendar, condition and campaign. Most are about runs that don't crash.
 
 **Dates**
-- Every day converts to a calendar's year, month and day and back unchanged, and so does every day
-  of a reign in that reign's years. In a calendar's own years, later days have later dates.
+- Every day converts to a calendar's year, month and day and back unchanged. In a calendar's own
+  years, later days have later dates.
+- In any calendar that's read from a file, a ruler's first reign begins in their year 1, and each
+  later one in the year in which the one before it ended. A date in a ruler's years is accepted as
+  the first day that has it, in any of their reigns. A day of a reign is dated in the ruler's years
+  unless an earlier day has that date.
 - In any calendar that's read from a file, the weekday, day, month, year and ruler that are written
   for a day are accepted, as that same day. A date is only taken for a day of which all its parts
   are true, and only a festival that never has a second day can do without the day's number. Joining
@@ -244,6 +293,8 @@ These are proved for every calendar, condition and campaign. Most are about runs
 
 **Events**
 - The search, which leaps from cycle to cycle, finds the first matching day and skips none.
+- A ruler's condition holds on just the days of their reigns. Reading the `reign` lines, and finding
+  the ruler that a condition names, are only tested.
 - Each matching day of the campaign is in an occurrence of exactly one turn, and an occurrence has
   only matching days.
 - `find` goes through each occurrence once, in order, with its own turn. `check` counts them all,
@@ -273,8 +324,8 @@ These are proved for every calendar, condition and campaign. Most are about runs
   days after which the cycles repeat, and leaving out the conditions that aren't to blame.
 
 **Only tested**
-- That months have the lengths that their leap rules give, and that seasons, the years of a reign,
-  cycles, moons' phases and turns of set lengths fall where the file says.
+- That months have the lengths that their leap rules give, and that seasons, reigns, cycles, moons'
+  phases and turns of set lengths fall where the file says.
 - Reading the file, its conditions and the command's options, and all the wording and layout.
 - That no input causes a crash, and that long stories, and a clash within one or two cycles, are
   worked out quickly.

@@ -934,3 +934,20 @@ test "the README's chain runs as it's shown" with scenarios {
     expect readme.contains("{indented(shown)}\n")
   })
 }
+
+const restored: Str = embed "../examples/restoration.txt"
+
+test "the README's restoration runs as it's shown" with scenarios {
+  file = "examples/restoration.txt"
+  command = each(
+    "find {file} Ann in Vale",
+    "date {file} 1 Frost 410 in Vale",
+    "date {file} Lamps, year 5 of Ann in Vale",
+  )
+  expect readme.contains(indented(restored))
+  with_tool(() => {
+    write_file("restoration.txt", restored)
+    ran = run_command(command.replace("examples/", ""))
+    expect readme.contains("{indented("$ omens {command}\n{ran.stdout}{ran.stderr}")}\n")
+  })
+}

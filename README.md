@@ -264,19 +264,22 @@ about as long as an ordinary event with that `when` does in `check`.
 
 ## What's proved, and what's tested
 
-These are proved for every calendar, condition and campaign. Most are about runs that don't crash.
+These are proved for every calendar, condition and campaign. Most of the proofs suppose that the
+program doesn't crash.
 
 **Dates**
 - Every day converts to a calendar's year, month and day and back unchanged. In a calendar's own
   years, later days have later dates.
-- In any calendar that's read from a file, a ruler's first reign begins in their year 1, and each
-  later one in the year in which the one before it ended. A date in a ruler's years is accepted as
-  the first day that has it, in any of their reigns. A day of a reign is dated in the ruler's years
-  unless an earlier day has that date.
-- In any calendar that's read from a file, the weekday, day, month, year and ruler that are written
-  for a day are accepted, as that same day. A date is only taken for a day of which all its parts
-  are true, and only a festival that never has a second day can do without the day's number. Joining
-  those parts into text, and splitting text into them, is only tested.
+- A ruler's first reign begins in their year 1, and they return in the year number of their last day
+  on the throne. A date in a ruler's years means the first day that has it, in any of their reigns.
+  A day of a reign is dated in the ruler's years unless an earlier day has that date.
+- The weekday, day, month, year and ruler that are written for a day are read back as that same day.
+  A date is only taken for a day of which all its parts are true, and only a festival that never has
+  a second day can do without the day's number. Joining those parts into text, and splitting text
+  into them, is only tested.
+- The last two proofs don't cover the date in a `reign` or `interregnum` line, which is read as if
+  the reign above it never ended. So `reign Bran from 20 Sun, year 5 of Ann` is accepted, though Ann
+  no longer reigns on that day. Elsewhere, that date is refused, or means a day after her return.
 - A date with no year, such as a season's first day, is only accepted if some year has it.
 - A `monthday` is accepted exactly if some month has that day in some year. Leap days count, and
   festivals don't. Reading its number and its calendar is only tested.
@@ -304,10 +307,11 @@ These are proved for every calendar, condition and campaign. Most are about runs
   that a page has nothing extra, are only tested.
 
 **Story events**
-- Given its leader's days and its `when`, an event holds on just the days that the leader's
-  occurrences pick, until its `at most` is used up. Those occurrences are the ones that `find` goes
-  through for such days. With no leader, it holds on just the campaign's matching days until then.
-  It holds on no day outside the campaign, and all that's said above of events goes for it too.
+- An event with a leader holds on just the days that the leader's occurrences pick, until its
+  `at most` is used up. An occurrence means the same here as in `find`. An event with `at most` and
+  no leader holds on just the campaign's matching days, until that's used up.
+- A story event holds on no day outside the campaign, and all that's said above of events goes for
+  it too.
 - An event never occurs more often than its `at most` allows.
 - These proofs stop short of the file. Reading the lines, finding the leader by its title, and that
   no `gap` allows any distance are only tested. So is keeping a leader's days and a clause's from
@@ -317,18 +321,21 @@ These are proved for every calendar, condition and campaign. Most are about runs
 - Unless they stop at an error, `check` and `almanac` give a warning that names each event that
   holds on no day of the campaign, and no other event. `check` exits with 0 exactly when there's
   none. That `find` warns, and what a warning says of a leader, are only tested.
-- If it's found that an event "can never occur", no day from -1,000,000,000 to 1,000,000,000 matches
-  it. A day on which it "next occurs" is the first that matches, and if it doesn't occur within so
-  many days, none of them matches. The conditions that are blamed are the event's own, and never
-  hold together in the campaign. Putting that into words is only tested, and so are the number of
-  days after which the cycles repeat, and leaving out the conditions that aren't to blame.
+- If an event "can never occur", no day from -1,000,000,000 to 1,000,000,000 meets its `when` lines.
+  The day on which it "next occurs" is the first after the campaign that meets them, though an event
+  with `at most` doesn't hold on that day. If it doesn't occur within so many days, none of those
+  meets them. The conditions that are blamed are the event's own, and never hold together in the
+  campaign.
+- Putting that into words is only tested. So are the number of days after which the cycles repeat,
+  and leaving out the conditions that aren't to blame.
 
 **Only tested**
 - That months have the lengths that their leap rules give, and that seasons, reigns, cycles, moons'
   phases and turns of set lengths fall where the file says.
 - Reading the file, its conditions and the command's options, and all the wording and layout.
-- That no input causes a crash, and that long stories, and a clash within one or two cycles, are
-  worked out quickly.
+- That no input causes a crash.
+- The speed of long stories, and of finding a clash between cycles that soon repeat together. Some
+  stories and clashes are much slower than those tested, as [REVIEWS.md](REVIEWS.md) shows.
 
 Most of that is tested against a model, which draws campaigns with several calendars anchored to
 each other and walks through their days one by one (src/model.tests). The output of all four

@@ -1,12 +1,7 @@
 # Notes
 
 ## Open questions
-- **How should a day be written when a restoration repeats a date?** If Ann's last day is 9 Frost,
-  year 5 of Ann, and she returns on 5 Frost some years later, then 5 to 9 Frost come twice in her
-  year 5. That would break rule 1. For now such a date means the first day that had it, and just the
-  days that would repeat one are written with the calendar's own year, as in `5 Frost 409`. She
-  still reigns on them, and her other days are numbered as the ticket says. The other ways are to
-  refuse the file, or to have her return in year 6.
+None.
 
 ## Rules that must always hold
 1. Every day converts to each calendar and back unchanged.
@@ -42,6 +37,8 @@
 - A ruler's year goes up at the calendar's new year, and not on the anniversary of the accession.
 - A ruler may reign any number of times, but not twice in a row. They return in the year number of
   their last day on the throne, even if it's on a new year's day.
+- A day that would repeat a restored ruler's date keeps the calendar's own year, as in
+  `5 Frost 409`, even if that goes on for a whole year. The ruler still reigns on it.
 - A ruler is written as in their first `reign` line, and only there does the name need its capital.
 - A season that begins on a leap day begins on the next day in other years.
 - A moon is exactly full or new at noon on the day that the file gives. It's new, full or at a

@@ -915,6 +915,60 @@ test "just the days that would repeat a ruler's date have the calendar's own yea
   })
 }
 
+// Ann's first reign is on line 4, and the others follow it.
+fn write_successors(reigns: Str, events: Str = "") {
+  vale = "calendar Vale\n  month Frost 30 days\n  month Sun 30 days\n  reign Ann from 3 Frost 400"
+  campaign = "campaign War\n  start 1 Frost 404 in Vale\n  turns 7 of 60 days"
+  write_file("war.txt", "{vale}\n{indented(reigns)}{campaign}\n{events}\n")
+}
+
+fn refused_as_two_days(line: Int) -> CommandResult {
+  refused(
+    "war.txt:{line}: that date also means another day in the years of Ann: "
+      + "use the calendar's own year"
+  )
+}
+
+test "a reign can't begin on a date that the outgoing ruler has after returning" with scenarios {
+  with_tool(() => {
+    write_successors(
+      "reign Bran from 20 Sun, year 5 of Ann\nreign Ann from 1 Sun 409",
+      "event Coup\n  when on 20 Sun, year 5 of Ann in Vale",
+    )
+    expect run_command("check war.txt") == refused_as_two_days(5)
+  })
+}
+
+test "a reign can't begin on a date that the outgoing ruler had before returning" with scenarios {
+  with_tool(() => {
+    write_successors("""
+      reign Bran from 20 Sun, year 5 of Ann
+      reign Ann from 1 Sun 409
+      reign Cara from 10 Sun, year 5 of ANN
+      """)
+    expect run_command("check war.txt") == refused_as_two_days(7)
+  })
+}
+
+test "two reigns can't begin on one date of the outgoing ruler's" with scenarios {
+  with_tool(() => {
+    write_successors("""
+      interregnum from 20 Sun, year 5 of Ann
+      reign Ann from 1 Sun 409
+      reign Cara from 20 Sun, year 5 of Ann
+      """)
+    expect run_command("date war.txt 'day 0'") == refused_as_two_days(5)
+  })
+}
+
+test "a reign may begin on a date of the outgoing ruler's that means no other day" with scenarios {
+  with_tool(() => {
+    write_successors("reign Bran from 10 Frost, year 5 of Ann\nreign Ann from 11 Frost 409")
+    expect run_command("find war.txt 'Bran in Vale'")
+      == printed("Turn 1: 10 Frost, year 1 of Bran (301 days, into turn 6)")
+  })
+}
+
 const readme: Str = embed "../README.md"
 const uprising: Str = embed "../examples/uprising.txt"
 

@@ -22,6 +22,7 @@ None.
 13. A condition that names a ruler holds on just the days on which they reign.
 14. A file in which nobody reigns twice gets the same answers as before there were restorations, and
     as quickly.
+15. In an accepted file, one full date never means two days, wherever it's written.
 
 ## Other rules
 - Every calendar has a year 0 and negative years, and its leap rules apply to them too.
@@ -39,6 +40,8 @@ None.
   their last day on the throne, even if it's on a new year's day.
 - A day that would repeat a restored ruler's date keeps the calendar's own year, as in
   `5 Frost 409`, even if that goes on for a whole year. The ruler still reigns on it.
+- A weekday doesn't tell two days with one date apart, so it doesn't save a `reign` or `interregnum`
+  line from being refused. That's checked after the rest of the calendar has been read.
 - A ruler is written as in their first `reign` line, and only there does the name need its capital.
 - A season that begins on a leap day begins on the next day in other years.
 - A moon is exactly full or new at noon on the day that the file gives. It's new, full or at a

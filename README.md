@@ -171,9 +171,15 @@ her year 5. Such a date means the first day that had it, so just those five days
 with the calendar's own year, as in `5 Frost 409`, and that's how you name them too. `Ann in Vale`
 still holds on them, and the next day is 10 Frost, year 5 of Ann.
 
+A `reign` or `interregnum` line may use the outgoing ruler's years, as in
+`reign Bran from 10 Frost, year 5 of Ann`, though Ann no longer reigns on that day. The file is
+refused if that date also means another day, in one of her reigns or in another such line. Use the
+calendar's own year there.
+
 A file with a million reigns takes about a second to read. A date is slower if its ruler keeps one
 year number through thousands of the calendar's years, by never reigning over a new year, since each
-of those may be tried. Ten thousand such years and as many dates take up to about 7 seconds.
+of those may be tried. Ten thousand such years and as many dates take up to about 7 seconds, or
+12 if the dates are in `reign` or `interregnum` lines.
 
 ## Story events
 
@@ -277,9 +283,10 @@ program doesn't crash.
   A date is only taken for a day of which all its parts are true, and only a festival that never has
   a second day can do without the day's number. Joining those parts into text, and splitting text
   into them, is only tested.
-- The last two proofs don't cover the date in a `reign` or `interregnum` line, which is read as if
-  the reign above it never ended. So `reign Bran from 20 Sun, year 5 of Ann` is accepted, though Ann
-  no longer reigns on that day. Elsewhere, that date is refused, or means a day after her return.
+- Those two proofs don't cover a `reign` or `interregnum` line in the outgoing ruler's years. The
+  check of such lines finds the first whose date is also that of another, or of a day in a reign,
+  and finds none if there's none. Reading those lines, passing over those of a ruler who reigns
+  once, and then refusing the file are only tested.
 - A date with no year, such as a season's first day, is only accepted if some year has it.
 - A `monthday` is accepted exactly if some month has that day in some year. Leap days count, and
   festivals don't. Reading its number and its calendar is only tested.

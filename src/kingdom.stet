@@ -223,14 +223,16 @@ pub fn Kingdom.day_of(self, written: WrittenDate) -> Day {
   place = @anniversary(written.day, written.month)
   date = Date { year: written.year, month: place.month, day: place.day }
   day = if written.ruler is some(ruler) { @regnal_day(ruler, date) } else { @plain_day(date) }
-  if written.weekday is some(name) {
-    weekday = @weekday_named(name)
-    if @week?.weekday(@calendar, day) != weekday {
-      fail problem("that date doesn't fall on {name}. It's {@date_text(day)}")
-    }
-  }
+  if written.weekday is some(name) { @need_weekday(name, day) }
 
   day
+}
+
+pub fn Kingdom.need_weekday(self, name: Str, day: Day) {
+  weekday = @weekday_named(name)
+  if @week?.weekday(@calendar, day) != weekday {
+    fail problem("that date doesn't fall on {name}. It's {@date_text(day)}")
+  }
 }
 
 // Returns the ruler's name and their year, or none if the day has the calendar's own year.

@@ -2,9 +2,11 @@
 // mixed freely.
 import ./calendar { Calendar, Date, Leap, Month, max_year_days }
 import ./days { Day }
+import ./handovers { Handover, accession_day, need_one_meaning }
 import ./kingdom { Kingdom, Names, WrittenDate, read_date, read_day_and_month }
 import ./leap { Interval, LeapYears }
 import ./outline { Block }
+import ./reigns { RegnalDate }
 import ./seasons { Season }
 import ./tokens { Tokens, need_capital, problem }
 import ./week { Week }
@@ -29,17 +31,23 @@ pub fn read_kingdom(world: World, take name: Text, block: Block) -> Kingdom {
     line.read((edit words) => read_anchor(edit words, world, edit realm))
   }
 
+  var dated = List<Handover>()
   for line in block.body {
     invariant realm.is_well_formed()
 
+    var regnal: RegnalDate? = none
     match line.keyword {
       "season" => line.read((edit words) => read_season(edit words, edit realm))
-      "reign" => line.read((edit words) => read_reign(edit words, edit realm))
-      "interregnum" => line.read((edit words) => read_accession(edit words, none, edit realm))
+      "reign" => regnal = line.read((edit words) => read_reign(edit words, edit realm))
+      "interregnum" =>
+        regnal = line.read((edit words) => read_accession(edit words, none, edit realm))
       else => {}
     }
+
+    if regnal is some(date) { dated.push(Handover { line: line.number, date }) }
   }
 
+  need_one_meaning(realm, dated)
   realm
 }
 
@@ -197,25 +205,28 @@ fn read_season(edit words: Tokens, edit realm: Kingdom) {
 }
 
 // "Aldric II from 3 Thaw 400"
-fn read_reign(edit words: Tokens, edit realm: Kingdom) {
+fn read_reign(edit words: Tokens, edit realm: Kingdom) -> RegnalDate? {
   claim if succeeds and (old realm).is_well_formed() { realm.is_well_formed() }
 
   name = words.name("a ruler")
   if realm.names.get(name) is some(:ruler(restored)) {
-    read_accession(edit words, restored, edit realm)
-    return
+    return read_accession(edit words, restored, edit realm)
   }
 
   need_capital(name)
   ruler = realm.reigns.edit_value(reigns => reigns.add_ruler(name))
-  read_accession(edit words, ruler, edit realm)
+  regnal = read_accession(edit words, ruler, edit realm)
   realm.names.define(name, :ruler(ruler))
+  regnal
 }
 
-fn read_accession(edit words: Tokens, ruler: Int?, edit realm: Kingdom) {
+// Returns the date, if it's in the outgoing ruler's years.
+fn read_accession(edit words: Tokens, ruler: Int?, edit realm: Kingdom) -> RegnalDate? {
   words.need("from")
-  first = realm.day_of(read_date(edit words))
+  (first, regnal) = accession_day(realm, read_date(edit words))
   realm.reigns.edit_value(reigns => reigns.add(realm.calendar, ruler, first)) catch flaw {
     fail problem(flaw.message)
   }
+
+  regnal
 }

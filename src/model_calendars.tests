@@ -193,7 +193,7 @@ pub fn day_words(edit rng: Rng, era: Era, realms: [Realm], at: Int) -> Text {
 fn draw_reigns(edit rng: Rng, edit realm: Realm) {
   rulers = some_of(edit rng, ruler_names, 1, 4)
   longest = one_of(edit rng, [3, 20, 20])
-  var first = rng.below(60)
+  var first = rng.below(60), accessions = List<(Text, Known)>()
   for _ in 0..rng.below(one_of(edit rng, [5, 40])) {
     if first >= window_size - 45 { break }
 
@@ -202,13 +202,21 @@ fn draw_reigns(edit rng: Rng, edit realm: Realm) {
     has_reigned = realm.days.any(day => day.ruler == drawn)
     name = if has_reigned and rng.below(2) == 0 { drawn.lower_ascii() } else { drawn }
     heading = if is_vacant { "interregnum" } else { "reign {name}" }
-    realm.block.add("  {heading} from {realm.days[first].text()}\n")
+    accessions.push((heading, realm.days[first]))
     for edit day in realm.days[first..] {
       day.ruler = if is_vacant { none } else { drawn }
     }
 
     count_years(edit realm.days)
     first += between(edit rng, 1, longest)
+  }
+
+  // A line has the outgoing ruler's year, unless another day or line has the same date.
+  dated = realm.days + accessions.map(accession => accession.1)
+  for (heading, known) in accessions {
+    uses = dated.count(other => other.reign == known.reign and other.in_year == known.in_year)
+    date = Known { ..known, reign: if uses > 1 { none } else { known.reign } }
+    realm.block.add("  {heading} from {date.text()}\n")
   }
 }
 

@@ -271,6 +271,14 @@ fn Reigns.day_by(self, counter: Calendar, reign: Int, regnal: RegnalDate) -> Day
   }
 }
 
+// A reign or an interregnum may be dated in the outgoing ruler's years. This returns the day that
+// would have that date if the latest reign went on, or none if no day after its first would.
+pub fn Reigns.handover_day(self, calendar: Calendar, regnal: RegnalDate) -> Day? {
+  latest = try @all.last()
+  day = try calendar.day_of(try @plain_date(@all.size - 1, regnal.date))
+  if latest.ruler == regnal.ruler and latest.first < day { day } else { none }
+}
+
 // Whether a reign has this year of its ruler's, in the calendar year that `day` is in.
 spec fn Reigns.has_year(self, calendar: Calendar, reign: Int, year: Int, day: Day) -> Bool {
   0 <= reign < @all.size

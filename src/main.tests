@@ -969,6 +969,23 @@ test "a reign may begin on a date of the outgoing ruler's that means no other da
   })
 }
 
+// The festivals begin on line 3.
+fn write_festivals(festivals: Str, events: Str) {
+  vale = "calendar Vale\n  month Frost 30 days\n{indented(festivals)}  month Sun 30 days"
+  campaign = "campaign War\n  start 1 Frost 1 in Vale\n  turns 2 of 40 days"
+  write_file("war.txt", "{vale}\n{campaign}\n{events}\n")
+}
+
+test "a festival's mistyped length isn't taken for a part of its name" with scenarios {
+  name = each("Yule 3days", "Yule 3-day", "Yule 3d", "Leapday 0days", "Yule3")
+  with_tool(() => {
+    write_festivals("festival {name}", "event Fair\n  when 8 Sun in Vale")
+    expect run_command("check war.txt") == refused(
+      "war.txt:3: \"{name}\" has no length: write one after the name, as in \"3 days\" or \"1 day\""
+    )
+  })
+}
+
 const readme: Str = embed "../README.md"
 const uprising: Str = embed "../examples/uprising.txt"
 

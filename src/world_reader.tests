@@ -336,29 +336,36 @@ test "a list has the numbers that were written, unless two could be one" (
   }
 }
 
-table Word | text: Str {
-  three    | "three"
-  signed   | "+3"
-  range    | "2-3"
-  day      | "day"
-  days     | "days"
-  capital  | "Days"
-  holidays | "holidays"
+// A word that could be meant for a length has the advice that it gets at the end of a line.
+table Word | text: Str  | advice: Str? {
+  three    | "three"    | none
+  signed   | "+3"       | how_to_write
+  range    | "2-3"      | how_to_write
+  joined   | "3days"    | how_to_write
+  wide     | "３d"      | how_to_write
+  ordinal  | "12th"     | how_to_write
+  day      | "day"      | none
+  days     | "days"     | "write the number of days in digits"
+  capital  | "Days"     | none
+  holidays | "holidays" | none
+  week     | "week"     | none
 }
+
+const how_to_write: Str = "write one after the name, as in \"3 days\" or \"1 day\""
 
 type Phrase = List<Word> where it.size <= 3
 
-test "a festival has the length that's given, and one day only if it doesn't end with \"days\"" (
+test "a festival has the length that's given, and one day only if its last word can't be a length" (
   phrase: Phrase,
   length: u8?,
 ) {
   name = "Dog{phrase.map(word => " {word.text}").join("")}"
   given = if length is some(days) { "{days} days" } else { "" }
   text = "calendar K\n month A 1 day\n festival {name} {given}"
-  if length is none and phrase.last() == :days {
+  if length is none and phrase.last()?.advice is some(advice) {
     expect read_world(text) fails LineProblem {
       line: 3,
-      message: "\"{name}\" has no length: write the number of days in digits",
+      message: "\"{name}\" has no length: {advice}",
     }
   } else {
     festival = read_world(text).kingdom("K").calendar.months[1]

@@ -20,8 +20,8 @@ None.
 11. Every picked day is announced, in exactly one turn, unless `at most` is used up.
 12. An event never occurs more often than its `at most` allows.
 13. A condition that names a ruler holds on just the days on which they reign.
-14. A file in which nobody reigns twice gets the same answers as before there were restorations, and
-    as quickly.
+14. The rules for restorations change no answer for a file in which nobody reigns twice, and don't
+    slow it down.
 15. In an accepted file, one full date never means two days, wherever it's written.
 
 ## Other rules
@@ -32,6 +32,7 @@ None.
   month or festival, and are outside the week only in a festival.
 - A month's leap rules add up in the years that they share. A festival that has at most one day in
   every year is written with no number.
+- A digit of any script in a festival's last word means that it needs its length.
 - A calendar needs a month that has at least one day in every year, which may be a leap day.
 - Before the first reign and in an interregnum, dates have the calendar's own year. A date that
   names a ruler is refused if it's in none of their reigns, and the last reign never ends.

@@ -67,9 +67,12 @@ it. `#` begins a comment. Keywords are in lower case, so a name can't begin with
 z. It may have several words, but no numbers, commas or parentheses, and none of
 `and or not is in from every year`. The title of a campaign or an event can have any of those. Write
 numbers in digits and with no commas, as in `1461`. In a list, a comma that has a digit directly
-before it and exactly three directly after it is refused, so write `120, 125` and not `120,125`. A
-festival whose name ends with the word `days` in lower case needs its length, as in
-`festival Dog days 3 days`.
+before it and exactly three directly after it is refused, so write `120, 125` and not `120,125`.
+
+A word of a name may have a digit, as in `festival 12th Night`. But a festival needs its length if
+its last word has one, or is `days` in lower case. So `festival Yule 3days` is refused, while
+`festival Ann's 25th 1 day` and `festival Dog days 3 days` are fine. `festival Yule one week` can't
+be told from a name, so it makes a festival of one day that's called that.
 
     calendar Vale
       week Workday, Marketday, Restday

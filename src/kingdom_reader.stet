@@ -1,5 +1,6 @@
 // Reads a `calendar` block. Its months and its reigns go in order, but the kinds of line may be
 // mixed freely.
+import unicode
 import ./calendar { Calendar, Date, Leap, Month, max_year_days }
 import ./days { Day }
 import ./handovers { Handover, accession_day, need_one_meaning }
@@ -76,6 +77,12 @@ fn read_month(edit words: Tokens, is_festival: Bool) -> Month {
   lacks_length = is_festival and words.is_at_end()
   if lacks_length and name.ends_with(" days") {
     fail problem("\"{name}\" has no length: write the number of days in digits")
+  }
+
+  if lacks_length and (name.cut_last(' ').1 else name).char_list().any(unicode.is_digit) {
+    fail problem(
+      "\"{name}\" has no length: write one after the name, as in \"3 days\" or \"1 day\""
+    )
   }
 
   days = if lacks_length { 1 } else { read_days(edit words, least: 0) }

@@ -986,6 +986,34 @@ test "a festival's mistyped length isn't taken for a part of its name" with scen
   })
 }
 
+test "a ruler is restored whichever apostrophe their name has" with scenarios {
+  with_tool(() => {
+    write_file(
+      "war.txt",
+      """
+        calendar Vale
+          month Frost 30 days
+          reign Jeanne d'Arc from 1 Frost 1
+          reign Bran from 3 Frost 5
+          reign Jeanne d’Arc from 9 Frost 9
+        """,
+    )
+    expect run_command("date war.txt '1 Frost 10 in Vale'")
+      == printed("Day 270\n  Vale  1 Frost, year 6 of Jeanne d'Arc (the year 10)")
+  })
+}
+
+test "a title and a festival are found by either apostrophe" with scenarios {
+  with_tool(() => {
+    write_festivals(
+      "festival 12th Night\nfestival Ann’s 25th 1 day",
+      "event The Queen's Fair\n  when Ann's 25th in Vale or 9 Sun in Vale",
+    )
+    expect run_command("find war.txt 'the queen’s fair'")
+      == printed("Turn 1: Ann’s 25th 1\nTurn 2: 9 Sun 1")
+  })
+}
+
 const readme: Str = embed "../README.md"
 const uprising: Str = embed "../examples/uprising.txt"
 

@@ -1014,6 +1014,77 @@ test "a title and a festival are found by either apostrophe" with scenarios {
   })
 }
 
+// It has every kind of name and title, and every kind of line that uses one. Each ^ is an
+// apostrophe in a definition, and each ~ is one in a later use.
+const apostrophes = """
+  calendar L^Isle
+    week Fool^s, Rest
+    month D^Or 4 days
+    festival Ann^s Eve
+    leap 1 day in D~Or every 2 years
+    anchor Fool~s, 2 D~Or 1 is day 0
+    season L^Hiver from Ann~s Eve
+    reign O^Neil from 1 D~Or 1
+    interregnum from 3 D~Or, year 2 of O~Neil
+    reign O~Neil from 4 D~Or 3
+  calendar Vale
+    month Frost 9 days
+    anchor 1 Frost 1 is Ann~s Eve 1 in L~Isle
+  moon ^Tis Pale every 4 days, full on 2 D~Or, year 1 of O~Neil in L~Isle
+  cycle Rock^n^Roll every 2 days from 2 D~Or 1 in L~Isle
+  campaign King^s War
+    start 2 D~Or 1 in L~Isle
+    turns 5 starting when Ann~s Eve in L~Isle
+  event Smugglers^ Tide
+    when ~Tis Pale is full and Rock~n~Roll and L~Hiver in L~Isle
+  event Riot
+    follows Smugglers~ Tide
+    when O~Neil in L~Isle and (Fool~s in L~Isle or 1 D~Or in L~Isle)
+  event Omen
+    foretells Smugglers~ Tide
+  """
+
+fn with_any_apostrophes(edit rng: Rng, text: Str) -> Text {
+  text.char_list().map(c => if c == '~' { one_of(edit rng, ["'", "’"]) } else { "{c}" }).join("")
+}
+
+test "swapping apostrophes where names are used changes nothing that's printed" (seed: u64)
+    with scenarios {
+  var rng = random.new(seed)
+  own = one_of(edit rng, ["'", "’"])
+  file = apostrophes.replace("^", own)
+  with_tool(() => {
+    write_file("same", file.replace("~", own))
+    write_file("mixed", with_any_apostrophes(edit rng, file))
+    for (command, rest) in [
+      ("date", `"Fool~s, 2 D~Or, year 1 of O~Neil in L~Isle"`),
+      ("find", `"Smugglers~ Tide" --in "L~Isle"`),
+      ("find", `"~Tis Pale is new and Rock~n~Roll and O~Neil in L~Isle"`),
+      ("almanac", `--in "L~Isle"`),
+      ("check", `--in "L~Isle"`),
+    ] {
+      expected = run_command("{command} same {rest.replace("~", own)}")
+      expect expected.exit_code == 0 and expected.stdout.contains(own)
+      expect run_command("{command} mixed {with_any_apostrophes(edit rng, rest)}") == expected
+    }
+  })
+}
+
+test "names or titles that differ only in their apostrophes clash" with scenarios {
+  (file, message) = each(
+    ("calendar K\n month D'Or 1 day\n week D’Or", "this calendar already has the name \"D’Or\""),
+    (
+      "calendar D’Or\n month A 1 day\ncycle D'Or every 2 days from day 0",
+      "the name \"D'Or\" is taken",
+    ),
+    ("event D'Or\n when on day 0\nevent D’Or", "the event on line 1 has the same title"),
+  )
+  with_tool(() => {
+    write_file("twins", file)
+    expect run_command("date twins day 0") == refused("twins:3: {message}")
+  })
+}
+
 const readme: Str = embed "../README.md"
 const uprising: Str = embed "../examples/uprising.txt"
 

@@ -23,6 +23,7 @@ None.
 14. The rules for restorations change no answer for a file in which nobody reigns twice, and don't
     slow it down.
 15. In an accepted file, one full date never means two days, wherever it's written.
+16. Swapping `'` and `’` never changes what a name means.
 
 ## Other rules
 - Every calendar has a year 0 and negative years, and its leap rules apply to them too.
@@ -61,8 +62,7 @@ None.
   those further up the chain.
 - A leader may be defined above the campaign, if it has only `when` lines.
 - `at most` doesn't stand in for `when`: an event with no leader still needs one.
-- Names and titles are matched whatever their case and spacing. Within a calendar no two things
-  share a name, and nor do any two calendars, moons or cycles. `find` tries an event's title before
-  a condition.
+- Within a calendar no two things share a name, and nor do any two calendars, moons or cycles.
+  `find` tries an event's title before a condition.
 - A line ends with LF or CR LF, and not with CR alone.
 - A condition may have 100 levels of parentheses.

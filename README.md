@@ -69,6 +69,10 @@ z. It may have several words, but no numbers, commas or parentheses, and none of
 numbers in digits and with no commas, as in `1461`. In a list, a comma that has a digit directly
 before it and exactly three directly after it is refused, so write `120, 125` and not `120,125`.
 
+Names and titles are matched whatever their case and spacing, and `'` is the same as `’`. Two that
+differ only in those ways clash, and each is written as it was first defined. Case goes by Unicode's
+default rules, so Turkish `Işık` and `IŞIK` are two names.
+
 A word of a name may have a digit, as in `festival 12th Night`. But a festival needs its length if
 its last word has one, or is `days` in lower case. So `festival Yule 3days` is refused, while
 `festival Ann's 25th 1 day` and `festival Dog days 3 days` are fine. `festival Yule one week` can't

@@ -6,8 +6,11 @@ pub data Problem { message: Text }
 
 pub fn problem(message: Str) -> Problem { Problem { message } }
 
-// Names and titles are the same if they differ only in their case or their spacing.
-pub fn name_key(name: Str) -> Text { unicode.name_key(unicode.words(name).join(" ")) }
+// Names and titles are the same if they differ only in their case, their spacing, or ' and ’.
+pub fn name_key(name: Str) -> Text {
+  key = unicode.name_key(unicode.words(name).join(" "))
+  if key.is_ascii() { key } else { key.replace("’", "'") }  // Most names need no second copy.
+}
 
 // These words end a name, so no name can have them.
 const joining_words: List<Text> = ["and", "or", "not", "is", "in", "from", "every", "year"]
@@ -178,3 +181,8 @@ test "a number has to be whole and in range" {
 }
 
 expect Tokens.new("red \u{1b}[31m") fails Problem { message: "control characters aren't allowed" }
+
+test "no other mark is taken for an apostrophe, and ı isn't paired with I" {
+  expect name_key("d{each("‘", "ʼ", "`", "´", "′")}Arc") != name_key("d'Arc")
+  expect name_key("Işık") != name_key("IŞIK")
+}

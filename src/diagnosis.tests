@@ -1,5 +1,6 @@
 import random
 import ./condition_reader { event_or_condition }
+import ./model_calendars { between, one_of }
 import ./world_reader { read_world }
 
 const fairs = """
@@ -112,4 +113,82 @@ test "a clash within two cycles is soon found among any other clauses" (clash: C
   clauses = event_or_condition(read_world(crowded_sky), parts.join(" and ")).clauses
   expect diagnose(clauses, Turns.repeating(1, 2, [10]))
     == Diagnosis { conflict: [clash.one, clash.other], outlook: :impossible(clash.period) }
+}
+
+// These clash too, but they never repeat, or not within the days that are searched.
+table SlowClash | one: Str               | other: Str {
+  slow_moon     | "Even or Slow is full" | "(Odd and Slow is not full)"
+  rare          | "Fourth or Rare"       | "not (Even or Rare)"
+  fixed_day     | "Even or on day 7"     | "Odd"
+}
+
+// This runs out of time if the days ahead are searched again for each clause.
+test "any other clash is searched for just once, among any other clauses" (
+  clash: SlowClash,
+  seed: u64,
+) {
+  var rng = random.new(seed)
+  var parts = List.filled_by(300, _ => "{one_of(edit rng, Bystander.all).text}")
+  conflict: List<Text> = ["({clash.one})", clash.other]
+  at = rng.below(parts.size)
+  parts.insert(at, conflict[1])
+  parts.insert(rng.below(at + 1), conflict[0])
+  clauses = event_or_condition(read_world(crowded_sky), parts.join(" and ")).clauses
+  expect diagnose(clauses, Turns.repeating(last_day - 20_019, 2, [10]))
+    == Diagnosis { conflict, outlook: :not_within(20_000) }
+}
+
+fn first_day_of(clauses: [Clause], first: Day, last: Day) -> Day? {
+  for day in first..=last {
+    if clauses.all(clause => clause.condition.stretch(day).holds) { return day }
+  }
+
+  none
+}
+
+// The slow model leaves out each clause in turn, if the rest still never meet.
+fn blamed(clauses: [Clause], first: Day, last: Day) -> List<Clause> {
+  var kept = List.filled_by(clauses.size, at => at)
+  for repeats in [false, true] {
+    for spare, clause in clauses {
+      if (clause.condition.period() is not none) != repeats { continue }
+      others = kept.filter(at => at != spare)
+      if first_day_of(others.map(at => clauses[at]), first, last) is none { kept = others }
+    }
+  }
+
+  kept.map(at => clauses[at])
+}
+
+fn draw_clause(edit rng: random.Rng, first: Day) -> Text {
+  day = first + rng.below(200)
+  simple = "Even,Odd,Fourth,Fifth,Seventh,Rare,Pale is full,Work in Vale,Lamps in Vale,Ann in Vale,"
+    + "on day {day},after day {day}"
+  parts = List.filled_by(between(edit rng, 1, 2), _ => {
+    "{one_of(edit rng, ["", "not "])}{one_of(edit rng, simple.split(',').list())}"
+  })
+
+  "({parts.join(" or ")})"
+}
+
+test "a diagnosis is the same as if each clause were left out in turn" (seed: u64) {
+  var rng = random.new(seed)
+  (first, last) = (last_day - 199, last_day - 180)
+  text = List.filled_by(between(edit rng, 2, 12), _ => draw_clause(edit rng, first)).join(" and ")
+  clauses = event_or_condition(read_world(crowded_sky), text).clauses
+  found = diagnose(clauses, Turns.repeating(first, 2, [10]))
+  match first_day_of(clauses, first, last_day) {
+    some(day) if day <= last => expect found is none
+    some(day) => expect found
+      == Diagnosis { conflict: texts(blamed(clauses, first, last)), outlook: :next_on(day) }
+    none => {
+      conflict = blamed(clauses, first, last_day)
+      outlook: Outlook = match all_of(conflict).period() {
+        some(period) if period <= 200 => :impossible(period)
+        else => :not_within(180)
+      }
+
+      expect found == Diagnosis { conflict: texts(conflict), outlook }
+    }
+  }
 }

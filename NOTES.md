@@ -9,7 +9,8 @@ None.
 3. An event falling between the starts of two turns is assigned to exactly one turn, and is never
    lost.
 4. An event is never announced for a day on which its conditions don't hold.
-5. I'm warned about every event that never occurs during my campaign, and about no other.
+5. I'm warned about every event that never occurs during my campaign, and about no other. All that a
+   warning says is true.
 6. A date that doesn't exist is refused, and never taken for a nearby one.
 7. I'm never told that an event can never occur if there's any day on which it does.
 8. With `starting when`, every turn but the first begins on the first day of a run of matching days,

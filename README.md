@@ -348,8 +348,11 @@ program doesn't crash.
   phases and turns of set lengths fall where the file says.
 - Reading the file, its conditions and the command's options, and all the wording and layout.
 - That no input causes a crash.
-- The speed of long stories, and of finding a clash between cycles that soon repeat together. Some
-  stories and clashes are much slower than those tested, as [REVIEWS.md](REVIEWS.md) shows.
+- The speed of long stories. Some are much slower than those tested, as [REVIEWS.md](REVIEWS.md)
+  shows.
+- That a warning takes about as long as it would with just the conditions that clash. If their
+  cycles don't soon repeat together, that's about 2 seconds for three of them in the Salt War, and
+  can be over 10 for eight.
 
 Most of that is tested against a model, which draws campaigns with several calendars anchored to
 each other and walks through their days one by one (src/model.tests). The output of all four

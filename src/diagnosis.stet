@@ -61,11 +61,14 @@ fn explain(clauses: [Clause], first: Day, last: Day) -> Diagnosis {
   claim result.is_true(clauses, first, last)
 
   horizon: Day = min(last + days_to_look_ahead, last_day)
-  if first_match(clauses, last, horizon) is some(next) {
-    return Diagnosis { conflict: texts(conflicting(clauses, first, last)), outlook: :next_on(next) }
+  conflict = match investigate(clauses, first, horizon) {
+    :conflict(lasting) => lasting
+    :met_on(next) => {
+      :conflict(passing) = investigate(clauses, first, last) else panic("it misses the campaign")
+      return Diagnosis { conflict: texts(passing), outlook: :next_on(next) }
+    }
   }
 
-  conflict = conflicting(clauses, first, horizon)
   outlook: Outlook = match all_of(conflict).period() {
     some(period) if period <= horizon - first + 1 => {
       proof condition.one_period_settles_it(all_of(conflict), period, first)
@@ -77,17 +80,79 @@ fn explain(clauses: [Clause], first: Day, last: Day) -> Diagnosis {
   Diagnosis { conflict: texts(conflict), outlook }
 }
 
-// Leaves out each clause without which the rest still never hold from `first` to `last`. Those that
-// don't repeat are tried first, since only a conflict between cycles can be shown to be forever.
-fn conflicting(clauses: [Clause], first: Day, last: Day) -> List<Clause> {
-  proved require never_meet(clauses, first, last)
-  claim never_meet(result, first, last)
-  claim every clause in result {
+type Finding = met_on(Day) | conflict(List<Clause>)
+
+// Whether these are some of the clauses, and never meet from `first` to `last`.
+spec fn is_conflict(chosen: [Clause], clauses: [Clause], first: Day, last: Day) -> Bool {
+  never_meet(chosen, first, last) and every clause in chosen {
     any own in clauses { identical(own, clause) }
   }
+}
+
+// A few guesses usually do, but cycles that nest in each other can need one for each day.
+const most_guesses = 1000
+
+// Finds the first day on which all the clauses hold, or else the conflict that `conflicting` would.
+// That searches all the days for each clause that it leaves out. So this guesses its answer from
+// a few days, and searches for the guess alone. A day that refutes one guess informs the next.
+fn investigate(clauses: [Clause], first: Day, last: Day) -> Finding {
+  proved require first <= last
+  claim match result {
+    :met_on(day) =>
+      first <= day <= last and all_hold(clauses, day) and never_meet(clauses, first, day - 1)
+    :conflict(chosen) => is_conflict(chosen, clauses, first, last)
+  }
+
+  order = sparing_order(clauses)
+  var vetoes = Vetoes(), reached = first
+  for _ in 0..most_guesses {
+    invariant first <= reached <= last and never_meet(clauses, first, reached - 1)
+
+    // New days are tried first, so that wrong guesses don't all go through the same ones.
+    guess = needed(order, vetoes).map(at => clauses[at])
+    day = first_match(guess, reached, min(reached + (reached - first), last))
+      else first_match(guess, first, last)
+      else return :conflict(guess)
+
+    failing = order.filter(at => not clauses[at].condition.stretch(day).holds)
+    final = failing.last() else return :met_on(day)
+    vetoes.get_or_insert(final, []).push(failing)
+    reached = max(reached, day)
+  }
+
+  match first_match(clauses, reached, last) {
+    some(day) => :met_on(day)
+    none => :conflict(conflicting(clauses, first, last))
+  }
+}
+
+// The order in which to try leaving out the clauses. Those that don't repeat come first, since only
+// a conflict between cycles can be shown to be forever.
+fn sparing_order(clauses: [Clause]) -> List<Int> {
+  List.filled_by(clauses.size, at => at).sorted_by(at => clauses[at].condition.period() is not none)
+}
+
+// For each of some days, the clauses that fail on it, filed under the last of them in that order.
+type Vetoes = Map<Int, List<List<Int>>>
+
+// The clauses that `conflicting` would keep if there were only those days.
+fn needed(order: [Int], vetoes: Vetoes) -> List<Int> {
+  var kept = Set<Int>()
+  for at in order {
+    own = vetoes.get(at) else continue
+    if own.any(failing => not failing.any(other => kept.has(other))) { kept.add(at) }
+  }
+
+  kept.keys().sorted()
+}
+
+// Leaves out each clause without which the rest still never hold from `first` to `last`.
+fn conflicting(clauses: [Clause], first: Day, last: Day) -> List<Clause> {
+  proved require never_meet(clauses, first, last)
+  claim is_conflict(result, clauses, first, last)
 
   var kept = List.filled_by(clauses.size, at => at)
-  for spare in kept.sorted_by(at => clauses[at].condition.period() is not none) {
+  for spare in sparing_order(clauses) {
     invariant every at in kept { 0 <= at < clauses.size }
     invariant never_meet(kept.map(at => clauses[at]), first, last)
 

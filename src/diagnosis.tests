@@ -138,6 +138,21 @@ test "any other clash is searched for just once, among any other clauses" (
     == Diagnosis { conflict, outlook: :not_within(20_000) }
 }
 
+test "nested cycles that use up the guesses are still diagnosed" {
+  halves = List.filled_by(19, power => 1 << power)
+  world = read_world(
+    halves
+      .map(half => "cycle C{half} every {2 * half} days for {half} days from day {half}\n")
+      .join("")
+  )
+  text = halves.map(half => "C{half}").join(" and ")
+  turns = Turns.repeating(0, 2, [10])
+  expect diagnose(event_or_condition(world, text).clauses, turns)
+    == Diagnosis { conflict: ["C262144"], outlook: :next_on(524_287) }
+  expect diagnose(event_or_condition(world, "{text} and on day -2").clauses, turns)
+    == Diagnosis { conflict: ["on day -2"], outlook: :not_within(10_000_000) }
+}
+
 fn first_day_of(clauses: [Clause], first: Day, last: Day) -> Day? {
   for day in first..=last {
     if clauses.all(clause => clause.condition.stretch(day).holds) { return day }

@@ -1085,6 +1085,41 @@ test "names or titles that differ only in their apostrophes clash" with scenario
   })
 }
 
+fn capitals_advice(name: Str) -> Text {
+  ". If you mean \"{name}\", keep its capitals, as it has a keyword in lower case"
+}
+
+test "a name that's refused for its keyword in lower case is given as it's defined" with scenarios {
+  no_title = "no event has that title, and it isn't a condition"
+  (command, name, reason) = each(
+    ("date war.txt 'day of ashes 412 in vale'", "Day of Ashes", "expected a day, but found \"of\""),
+    (
+      "date war.txt turn of the tide 412 in vale",
+      "Turn of the Tide",
+      "expected a turn, but found \"of\"",
+    ),
+    (
+      "find war.txt new year in vale",
+      "New Year",
+      "\"new\" isn't a cycle, so it needs \"in\" and a calendar, or \"is\" and a phase",
+    ),
+    ("find war.txt after harvest in vale", "After Harvest", "expected a year, but found \"in\""),
+  )
+  with_tool(() => {
+    write_festivals(
+      """
+        festival Day of Ashes
+        festival Turn of the Tide
+        festival New Year
+        season After Harvest from 1 Sun
+        """,
+      "",
+    )
+    opening = if command.starts_with("find") { "{no_title}: " } else { "" }
+    expect run_command(command) == refused("{opening}{reason}{capitals_advice(name)}")
+  })
+}
+
 const readme: Str = embed "../README.md"
 const uprising: Str = embed "../examples/uprising.txt"
 

@@ -1,5 +1,6 @@
 // These tests run the real main on a simulated machine.
 import random { Rng }
+import unicode
 import server/scenarios { CommandResult, run_command, write_file }
 import ./model { Model, draw_model }
 import ./model_calendars { Era, Realm, between, day_words, one_of, window_size }
@@ -1117,6 +1118,59 @@ test "a name that's refused for its keyword in lower case is given as it's defin
     )
     opening = if command.starts_with("find") { "{no_title}: " } else { "" }
     expect run_command(command) == refused("{opening}{reason}{capitals_advice(name)}")
+  })
+}
+
+// Each kind of name, with a command that uses it. N stands for the name.
+table Usage    | defined: Str | command: Str | text: Str {
+  calendar     | "Vale"       | "date"       | "1 Frost 1 in N"
+  month        | "Frost"      | "find"       | "1 N in Vale"
+  festival     | "Lamps"      | "date"       | "N 1 in Vale"
+  festival_day | "Lamps"      | "find"       | "on N 1 in Vale"
+  weekday      | "Work"       | "date"       | "N, 1 Frost 1 in Vale"
+  season       | "Dry"        | "find"       | "(N in Vale)"
+  ruler        | "Ann"        | "date"       | "1 Frost, year 1 of N in Vale"
+  moon         | "Pale"       | "find"       | "N is full"
+  cycle        | "Fair"       | "find"       | "Dry in Vale and N"
+}
+
+const one_of_each = """
+  calendar Vale
+    week Work
+    month Frost 3 days
+    festival Lamps
+    season Dry from Lamps
+    reign Ann from 1 Frost 1
+  moon Pale every 4 days, full on day 0
+  cycle Fair every 2 days from day 0
+  campaign War
+    start day 0
+    turns 1 of 4 days
+  """
+
+// Every word of a date or a condition, whether or not it can get in a name's way.
+const grammar = "and or not is in from every year day turn on before after monthday of new full"
+
+test "a name in any case is understood, or else is given as it's defined" (usage: Usage, seed: u64)
+    with scenarios {
+  var rng = random.new(seed)
+  var words: List<Text> = ["été", "d’or"]
+  words.insert(rng.below(3), one_of(edit rng, grammar.words().list()))
+  name = unicode.upper(words.join(" "))
+  typed = words
+    .map(word => if rng.below(4) == 0 { unicode.upper(word) } else { word })
+    .join("  ")
+    .replace("’", "'")
+  with_tool(() => {
+    write_file("named", one_of_each.replace(usage.defined, name))
+    expected = run_command("{usage.command} named \"{usage.text.replace("N", name)}\"")
+    expect expected.exit_code == 0
+
+    ran = run_command("{usage.command} named \"{usage.text.replace("N", typed)}\"")
+    if ran != expected {
+      expect ran.exit_code == 2 and ran.stdout == ""
+      expect ran.stderr.ends_with("{capitals_advice(name)}\n")
+    }
   })
 }
 

@@ -65,5 +65,7 @@ None.
 - `at most` doesn't stand in for `when`: an event with no leader still needs one.
 - Within a calendar no two things share a name, and nor do any two calendars, moons or cycles.
   `find` tries an event's title before a condition.
+- The advice to keep a name's capitals follows the reason for the refusal, whatever that is, and is
+  given for each such name.
 - A line ends with LF or CR LF, and not with CR alone.
 - A condition may have 100 levels of parentheses.

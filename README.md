@@ -73,6 +73,12 @@ Names and titles are matched whatever their case and spacing, and `'` is the sam
 differ only in those ways clash, and each is written as it was first defined. Case goes by Unicode's
 default rules, so Turkish `Işık` and `IŞIK` are two names.
 
+A keyword in lower case stays a keyword, so keep that word's capital when you use a name that has
+one. The keywords that matter are `and or not is in from every year` anywhere in a name, and
+`day turn on before after monthday` as its first word. So write `Day of Ashes 412 in vale` and
+`New Year in vale`. If a date or a condition on the command line is refused, and has such a name
+with its keyword in lower case, the message gives the name as it's defined.
+
 A word of a name may have a digit, as in `festival 12th Night`. But a festival needs its length if
 its last word has one, or is `days` in lower case. So `festival Yule 3days` is refused, while
 `festival Ann's 25th 1 day` and `festival Dog days 3 days` are fine. `festival Yule one week` can't

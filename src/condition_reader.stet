@@ -19,7 +19,8 @@ pub fn event_or_condition(world: World, text: Str) -> Timing {
     words.need_end()
     Timing { clauses }
   } catch e {
-    fail problem("no event has that title, and it isn't a condition: {e.message}")
+    advice = words.capitals_advice(world.names())
+    fail problem("no event has that title, and it isn't a condition: {e.message}{advice}")
   }
 }
 

@@ -47,8 +47,14 @@ fn load(file: cli.File) -> World {
 fn show_date(file: cli.File, date: Words) -> u8 {
   world = load(file)
   var words = Tokens.new(date.join(" "))
-  day = world.read_day(edit words)
-  words.need_end()
+  day = {
+    named = world.read_day(edit words)
+    words.need_end()
+    named
+  } catch e {
+    fail problem("{e.message}{words.capitals_advice(world.names())}")
+  }
+
   io.write_stdout(reports.day_report(world, day))
   0
 }

@@ -15,6 +15,9 @@ pub fn name_key(name: Str) -> Text {
 // These words end a name, so no name can have them.
 const joining_words: List<Text> = ["and", "or", "not", "is", "in", "from", "every", "year"]
 
+// These begin a day or a condition, so they only get in the way at the start of a name.
+const opening_words: List<Text> = ["day", "turn", "on", "before", "after", "monthday"]
+
 // `unclear_commas` has the position of each comma that could be part of a number, as in "1,461".
 pub type Tokens { all: List<Text>, unclear_commas: Set<Int>, at: Size = 0 }
 
@@ -162,6 +165,29 @@ pub fn need_capital(name: Str) {
   }
 }
 
+// Advice to add to a refusal, for each name that the text spells out with a keyword in lower case.
+pub fn Tokens.capitals_advice(self, names: [Text]) -> Text {
+  typed = @all.map(word => name_key(word))
+  var spelled = Set<Text>()
+  for name in names {
+    words = name.words().map(word => name_key(word))
+    if not has_keyword(words) { continue }
+
+    for end in words.size..=typed.size {
+      start = end - words.size
+      if typed[start..end] == words and has_keyword(@all[start..end]) { spelled.add(name) }
+    }
+  }
+
+  spelled
+    .map(name => ". If you mean \"{name}\", keep its capitals, as it has a keyword in lower case")
+    .join("")
+}
+
+fn has_keyword(words: [Text]) -> Bool {
+  opening_words.has(words[0]) or words.any(word => joining_words.has(word))
+}
+
 test "a name runs until a number, a mark or a joining word" {
   var tokens = Tokens.new("Feast of\tthe Moon 3,7th Día in(x)")
   expect tokens.name("a name") == "Feast of the Moon"
@@ -185,4 +211,15 @@ expect Tokens.new("red \u{1b}[31m") fails Problem { message: "control characters
 test "no other mark is taken for an apostrophe, and ı isn't paired with I" {
   expect name_key("d{each("‘", "ʼ", "`", "´", "′")}Arc") != name_key("d'Arc")
   expect name_key("Işık") != name_key("IŞIK")
+}
+
+test "advice is for each name that's spelled out whole, with a keyword in lower case" {
+  names: List<Text> = ["New Year", "On High", "Market Day", "Year End", "New Year"]
+  (text, advised) = each(
+    ("(on high or new year) or new year", "New Year,On High"),
+    ("new Year or On high or market day", ""),
+    ("renew year or on highs", ""),
+  )
+  advice = Tokens.new(text).capitals_advice(names)
+  expect advice.split('"').filter(part => names.has(part)).join(",") == advised
 }

@@ -31,6 +31,20 @@ pub fn World.first_kingdom(self) -> read Kingdom {
   fail problem("the file has no calendar")
 }
 
+// Every name that a date or a condition can have, as it's defined.
+pub fn World.names(self) -> List<Text> {
+  var names = List<Text>()
+  for _, realm in @kingdoms {
+    names.push(realm.name)
+    for month in realm.calendar.months { names.push(month.name) }
+    if realm.week is some(week) { names.extend(week.names) }
+    for season in realm.seasons { names.push(season.name) }
+    for ruler in realm.reigns.rulers { names.push(ruler.name) }
+  }
+
+  names + @moons.map((_, moon) => moon.name) + @cycles.map((_, cycle) => cycle.name)
+}
+
 // Reads "in Averon".
 pub fn World.read_kingdom(self, edit words: Tokens) -> read Kingdom {
   if not words.eat("in") { fail words.unexpected("\"in\" and a calendar's name") }

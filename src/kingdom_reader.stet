@@ -152,6 +152,8 @@ fn read_week(edit words: Tokens, edit realm: Kingdom) {
   while words.eat(",") { names.push(words.new_name("a weekday")) }
   for at, name in names {
     invariant if (old realm).is_well_formed() { realm.is_well_formed() }
+
+    // Defining one weekday leaves the earlier ones as they were.
     invariant every done in 0..at { realm.names.get(names[done]) == :weekday(done) }
 
     realm.names.define(name, :weekday(at))

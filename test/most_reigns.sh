@@ -36,3 +36,14 @@ same "$("$PROGRAM" date long day 9999994 | sed -n 2p)" \
   "  Plain  5 Only, year 500001 of Ann (the year 1000000)"
 same "$("$PROGRAM" date long day 9999995 | sed -n 2p)" "  Plain  6 Only 1000000"
 same "$("$PROGRAM" date long 6 Only, year 1 of Bran in Plain | sed -n 1p)" "Day 15, in turn 1"
+
+# Each reign is dated in the outgoing ruler's years, and then one more takes the last line's date.
+sed -e '/^campaign/,$d' -e '/Bran from/s/ 1$/, year 1 of Ann/' \
+  -e '4,$s/ 1$/, year 1 of Bran/' crowded > handed
+same "$("$PROGRAM" date handed day 999999 | sed -n 2p)" \
+  "  Plain  1000000 Only, year 1 of Bran (the year 1)"
+echo '  reign Ann from 1000000 Only 2' >> handed
+code=0
+"$PROGRAM" date handed day 0 2> err || code=$?
+same "$code" 2
+same "$(grep -c 'handed:1000002: that date also means another day in the years of Ann' err)" 1

@@ -37,7 +37,8 @@ None.
 - A digit of any script in a festival's last word means that it needs its length.
 - A calendar needs a month that has at least one day in every year, which may be a leap day.
 - Before the first reign and in an interregnum, dates have the calendar's own year. A date that
-  names a ruler is refused if it's in none of their reigns, and the last reign never ends.
+  names a ruler is refused if it's in none of their reigns, except in the line that ends one. The
+  last reign never ends.
 - A ruler's year goes up at the calendar's new year, and not on the anniversary of the accession.
 - A ruler may reign any number of times, but not twice in a row. They return in the year number of
   their last day on the throne, even if it's on a new year's day.

@@ -1,71 +1,65 @@
 # Notes
 
-## Open questions
-None.
-
 ## Rules that must always hold
-1. Every day converts to each calendar and back unchanged.
-2. A day outside the week never advances the weekday, and every other day advances it by one.
-3. An event falling between the starts of two turns is assigned to exactly one turn, and is never
-   lost.
-4. An event is never announced for a day on which its conditions don't hold.
-5. I'm warned about every event that never occurs during my campaign, and about no other. All that a
-   warning says is true.
-6. A date that doesn't exist is refused, and never taken for a nearby one.
-7. I'm never told that an event can never occur if there's any day on which it does.
+1. Every day converts to each calendar and back unchanged. In an accepted file, one full date never
+   means two days, wherever it's written.
+2. A date that doesn't exist is refused, and never taken for a nearby one. A `monthday` is accepted
+   exactly if some month has that day in some year.
+3. A day outside the week never advances the weekday, and every other day advances it by one.
+4. An event falling between the starts of two turns is assigned to exactly one turn, and is never
+   lost. That goes for every day that a leader picks too, unless `at most` is used up.
+5. An event is never announced for a day on which its conditions don't hold. If it has a leader,
+   each of its days was picked by an occurrence that `find` lists for that leader.
+6. An event never occurs more often than its `at most` allows.
+7. Every event that never occurs during the campaign is warned about, and no other is. All that a
+   warning says is true, so it never says "can never occur" if there's any day on which it does.
 8. With `starting when`, every turn but the first begins on the first day of a run of matching days,
    and no run that begins after the campaign's first day and within the campaign is passed over.
-9. A `monthday` is accepted exactly if some month has that day in some year.
-10. An omen is never false, and an aftermath never lacks its cause: each day of an event with a
-    leader was picked by an occurrence that `find` lists for that leader.
-11. Every picked day is announced, in exactly one turn, unless `at most` is used up.
-12. An event never occurs more often than its `at most` allows.
-13. A condition that names a ruler holds on just the days on which they reign.
-14. The rules for restorations change no answer for a file in which nobody reigns twice, and don't
-    slow it down.
-15. In an accepted file, one full date never means two days, wherever it's written.
-16. Swapping `'` and `’` never changes what a name means.
+9. A condition that names a ruler holds on just the days on which they reign.
+10. Swapping `'` and `’` never changes what a name means.
 
 ## Other rules
+
+### Calendars and moons
 - Every calendar has a year 0 and negative years, and its leap rules apply to them too.
 - With no anchor, a calendar's year 1 begins on day 0. If the anchor gives no weekday, the first day
   of year 1 that's in the week has the week's first name.
-- A festival comes between months, and never in the middle of one. Leap days go at the end of their
-  month or festival, and are outside the week only in a festival.
-- A month's leap rules add up in the years that they share. A festival that has at most one day in
-  every year is written with no number.
-- A digit of any script in a festival's last word means that it needs its length.
 - A calendar needs a month that has at least one day in every year, which may be a leap day.
-- Before the first reign and in an interregnum, dates have the calendar's own year. A date that
-  names a ruler is refused if it's in none of their reigns, except in the line that ends one. The
-  last reign never ends.
-- A ruler's year goes up at the calendar's new year, and not on the anniversary of the accession.
-- A ruler may reign any number of times, but not twice in a row. They return in the year number of
-  their last day on the throne, even if it's on a new year's day.
-- A day that would repeat a restored ruler's date keeps the calendar's own year, as in
-  `5 Frost 409`, even if that goes on for a whole year. The ruler still reigns on it.
-- A weekday doesn't tell two days with one date apart, so it doesn't save a `reign` or `interregnum`
-  line from being refused. That's checked after the rest of the calendar has been read.
-- A ruler is written as in their first `reign` line, and only there does the name need its capital.
+- A festival comes between months, and never in the middle of one. One that has at most one day in
+  every year is written with no number.
+- Leap days go at the end of their month or festival, and are outside the week only in a festival.
+  A month's leap rules add up in the years that they share.
 - A season that begins on a leap day begins on the next day in other years.
 - A moon is exactly full or new at noon on the day that the file gives. It's new, full or at a
   quarter only on the one day in which that moment falls. So its period is at least 4 days, and it
   may have 6 decimal places.
 - Moons and cycles also run backward from the day that the file gives.
-- Matching days in a row are one occurrence, in the turn where it begins, even if they match for
-  different reasons.
+
+### Reigns
+- Before the first reign and in an interregnum, dates have the calendar's own year. The last reign
+  never ends.
+- A ruler's year 1 ends at the calendar's new year, and not on the anniversary of the accession.
+- A ruler who returns on a new year's day still returns in their old year number. So a whole year
+  of their dates can be repeats, and have the calendar's own year.
+- A weekday doesn't tell two days with one date apart, so it doesn't save a `reign` or `interregnum`
+  line from being refused. That's checked after the rest of the calendar has been read.
+
+### Events and warnings
 - An occurrence that's under way when the campaign starts belongs to turn 1, and occurrences are cut
   off at both ends of the campaign.
-- A warning about an event with no leader looks 10,000,000 days past the campaign for its next day.
-  It says "can never occur" only if the conflicting cycles repeat together within the days that were
-  searched. It goes by the `when` lines alone, so for an event with `at most` it may name a day
-  after the campaign, on which `date` doesn't show the event.
-- A warning about an event with a leader names just that leader, by the leader's own title, and not
-  those further up the chain.
 - A leader may be defined above the campaign, if it has only `when` lines.
 - `at most` doesn't stand in for `when`: an event with no leader still needs one.
+- A warning about an event with no leader looks 10,000,000 days past the campaign for its next day.
+  It says "can never occur" only if the conflicting cycles repeat together within the days that were
+  searched.
+- A warning about an event with a leader names just that leader, by the leader's own title, and not
+  those further up the chain.
+
+### Names and lines
 - Within a calendar no two things share a name, and nor do any two calendars, moons or cycles.
-  `find` tries an event's title before a condition.
+- `find` tries an event's title before a condition.
+- A ruler's name needs its capital only in their first `reign` line.
+- A digit of any script counts as a digit in a festival's last word.
 - The advice to keep a name's capitals follows the reason for the refusal, whatever that is, and is
   given for each such name.
 - A line ends with LF or CR LF, and not with CR alone.

@@ -1,13 +1,14 @@
-// These tests run the real main on a simulated machine.
+// Runs the real main on a simulated machine, to test each command's output, options and exit codes.
+// The tests in end_to_end/ run it too, with a file for each topic.
 import random { Rng }
 import unicode
 import server/scenarios { CommandResult, run_command, write_file }
-import ./model { Model, draw_model }
-import ./model_calendars { Era, Realm, between, day_words, one_of, window_size }
+import ./model { draw_model }
+import ./model_calendars { Era, one_of }
 
 const salt_war: Str = embed "../examples/salt-war.txt"
 
-fn with_tool(scene: fn()) {
+pub fn with_tool(scene: fn()) {
   files = [("war", salt_war), ("typo", "calendar K\n  month A 3 dys\n")]
   scenarios.run(main, autostart: false, files: files.map(x => (x.0, x.1.bytes)), scene)
 }
@@ -203,48 +204,6 @@ test "almanac warns about the whole campaign, whichever turns it prints" with sc
   })
 }
 
-test "date prints what the model does, for a drawn campaign" (seed: u64, era: Era) with scenarios {
-  var rng = random.new(seed)
-  drawn = draw_model(edit rng, era)
-  with_tool(() => {
-    write_file("drawn", drawn.file)
-    story_days = drawn.events.filter_map(event => event.story?.holds.find(true))
-    for at in [0, window_size - 1]
-        + drawn.starts
-        + drawn.starts.map(start => start - 1)
-        + story_days {
-      date = day_words(edit rng, era, drawn.realms, at)
-      expect run_command("date drawn {date}") == CommandResult { stdout: drawn.date_output(at) }
-    }
-  })
-}
-
-// The calendar that events are dated in, and the option that chooses it, if any.
-fn draw_home(edit rng: Rng, drawn: Model) -> (Realm, Text) {
-  realm = drawn.realms.get(rng.below(drawn.realms.size + 1)) else return (drawn.realms[0], "")
-  (realm, "--in '{realm.name}'")
-}
-
-test "find prints what the model does, for a drawn campaign" (seed: u64, era: Era) with scenarios {
-  var rng = random.new(seed)
-  drawn = draw_model(edit rng, era)
-  with_tool(() => {
-    write_file("drawn", drawn.file)
-    for event in drawn.events {
-      (home, option) = draw_home(edit rng, drawn)
-      condition = event.clauses.map(clause => clause.text).join(" and ")
-      name = if event.story is not none or rng.below(2) == 0 { event.title } else { condition }
-      found = run_command("find drawn '{name}' {option}")
-      if drawn.occurs(event.terms()) {
-        expect found == CommandResult { stdout: drawn.find_output(home, event.terms()) }
-      } else {
-        expect found.exit_code == 1 and found.stdout == ""
-        drawn.expect_warning(home, name, event, found.stderr.lines())
-      }
-    }
-  })
-}
-
 // The same words, with any white space between them and their ASCII letters in any case.
 fn retyped(edit rng: Rng, text: Str) -> Text {
   var typed = ""
@@ -271,41 +230,6 @@ test "a title or a calendar is the same however it's spaced or capitalized" (see
       expect run_command("find drawn '{title}' --in '{retyped(edit rng, home.name)}'")
         == CommandResult { stdout: drawn.find_output(home, event.terms()) }
     }
-  })
-}
-
-test "almanac prints what the model does, for a drawn campaign" (seed: u64, era: Era)
-    with scenarios {
-  var rng = random.new(seed)
-  drawn = draw_model(edit rng, era)
-  (home, option) = draw_home(edit rng, drawn)
-  from = between(edit rng, 1, drawn.turn_count())
-  to = between(edit rng, from, drawn.turn_count())
-  with_tool(() => {
-    write_file("drawn", drawn.file)
-    for (first, last, pages) in [
-      (1, drawn.turn_count(), ""),
-      (from, to, "--from {from} --to {to}"),
-    ] {
-      almanac = run_command("almanac drawn {option} {pages}")
-      expect almanac.exit_code == 0
-      expect almanac.stdout == drawn.almanac_output(home, first, last)
-      drawn.expect_warnings(home, "drawn", almanac.stderr)
-    }
-  })
-}
-
-test "check prints what the model does, for a drawn campaign" (seed: u64, era: Era) with scenarios {
-  var rng = random.new(seed)
-  drawn = draw_model(edit rng, era)
-  (home, option) = draw_home(edit rng, drawn)
-  with_tool(() => {
-    write_file("drawn", drawn.file)
-    checked = run_command("check drawn {option}")
-    expect checked.exit_code
-      == if drawn.events.all(event => drawn.occurs(event.terms())) { 0 } else { 1 }
-    expect checked.stdout == drawn.check_output()
-    drawn.expect_warnings(home, "drawn", checked.stderr)
   })
 }
 

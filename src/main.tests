@@ -3,6 +3,7 @@
 import random { Rng }
 import unicode
 import server/scenarios { CommandResult, run_command, write_file }
+import ./end_to_end/vale { Vale }
 import ./model { draw_model }
 import ./model_calendars { Era, one_of }
 
@@ -13,9 +14,9 @@ pub fn with_tool(scene: fn()) {
   scenarios.run(main, autostart: false, files: files.map(x => (x.0, x.1.bytes)), scene)
 }
 
-fn printed(text: Str) -> CommandResult { CommandResult { stdout: "{text}\n" } }
+pub fn printed(text: Str) -> CommandResult { CommandResult { stdout: "{text}\n" } }
 
-fn refused(message: Str) -> CommandResult {
+pub fn refused(message: Str) -> CommandResult {
   CommandResult { exit_code: 2, stderr: "omens: {message}\n" }
 }
 
@@ -233,96 +234,12 @@ test "a title or a calendar is the same however it's spaced or capitalized" (see
   })
 }
 
-// Winter runs over the new year, and the campaign's "turns" are on line 10.
-fn vale_war(start: Str, turns: Str) -> Text {
-  """
-    calendar Vale
-      week Workday, Marketday, Restday
-      month Frost 10 days
-      festival Lamps
-      month Sun 10 days
-      season Winter from 8 Sun
-      season Summer from 4 Frost
-    campaign War
-      start {start} in Vale
-      turns {turns}
-
-    """
-}
-
-test "a season begins one turn each year, and none if it's under way at the start" with scenarios {
-  war = vale_war("1 Frost 1", "3 starting when Winter in Vale")
-  with_tool(() => {
-    write_file("war.txt", "{war}event Lamp Night\n  when Lamps in Vale\n")
-    expect run_command("almanac war.txt") == printed("""
-      War
-
-      Turn 1 (18 days)
-        Vale  Workday, 1 Frost 1 to Marketday, 7 Sun 1
-        * Lamp Night: Lamps 1
-
-      Turn 2 (21 days)
-        Vale  Restday, 8 Sun 1 to Workday, 7 Sun 2
-        * Lamp Night: Lamps 2
-
-      Turn 3 (21 days)
-        Vale  Marketday, 8 Sun 2 to Restday, 7 Sun 3
-        * Lamp Night: Lamps 3
-      """)
-  })
-}
-
-test "days in a row begin one turn, even if they match for different reasons" with scenarios {
-  war = vale_war("10 Frost 1", "3 starting when Lamps in Vale or monthday 1 in Vale")
-  with_tool(() => {
-    write_file("war.txt", "{war}event The Cold\n  when Winter in Vale\n")
-    expect run_command("almanac war.txt") == printed("""
-      War
-
-      Turn 1 (1 day)
-        Vale  Workday, 10 Frost 1
-
-      Turn 2 (11 days)
-        Vale  Lamps 1 to Marketday, 10 Sun 1
-        * The Cold: Restday, 8 Sun 1 (6 days, into turn 3)
-
-      Turn 3 (10 days)
-        Vale  Restday, 1 Frost 2 to Restday, 10 Frost 2
-      """)
-  })
-}
-
-test "the seasons' first days give a turn for each season" with scenarios {
-  war = vale_war("1 Frost 1", "4 starting when 8 Sun in Vale or 4 Frost in Vale")
-  with_tool(() => {
-    write_file("war.txt", war)
-    expect run_command("find war.txt Winter in Vale") == printed("""
-      Turn 1: Workday, 1 Frost 1 (3 days)
-      Turn 3: Restday, 8 Sun 1 (6 days)
-      """)
-    expect run_command("find war.txt Summer in Vale") == printed("""
-      Turn 2: Workday, 4 Frost 1 (15 days)
-      Turn 4: Restday, 4 Frost 2 (15 days)
-      """)
-  })
-}
-
-test "a condition that holds on every day never ends the first turn" with scenarios {
-  with_tool(() => {
-    write_file("war.txt", vale_war("1 Frost 1", "8 starting when Winter in Vale or Summer in Vale"))
-    expect run_command("check war.txt") == refused(
-      "war.txt:10: turn 1 doesn't end within 10,000,000 days of the start, "
-        + "and before day 1,000,000,000"
-    )
-  })
-}
-
 test "a number with a comma isn't taken for a list" with scenarios {
   advice = "leave the comma out of a number, or put a space after it in a list"
   with_tool(() => {
-    write_file("war.txt", vale_war("1 Frost 1", "10 of 1,461 days"))
+    Vale { turns: "10 of 1,461 days" }.write()
     expect run_command("check war.txt")
-      == refused("war.txt:10: \"1,461\" could be one number or two: {advice}")
+      == refused("war.txt:8: \"1,461\" could be one number or two: {advice}")
 
     leap = "  leap 1 day in Sun in years 1,100 of 400\n"
     write_file("war.txt", "calendar Vale\n  month Sun 10 days\n{leap}")
@@ -333,7 +250,7 @@ test "a number with a comma isn't taken for a list" with scenarios {
 
 test "a festival's length in words isn't taken for part of its name" with scenarios {
   with_tool(() => {
-    write_file("war.txt", vale_war("1 Frost 1", "1 of 1 day").replace("Lamps", "Lamps three days"))
+    Vale { festivals: "festival Lamps three days" }.write()
     expect run_command("date war.txt day 0") == refused(
       "war.txt:4: \"Lamps three days\" has no length: write the number of days in digits"
     )

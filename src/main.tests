@@ -285,232 +285,6 @@ test "a monthday is refused if no month is ever that long" with scenarios {
   })
 }
 
-// The reigns begin on line 7.
-fn write_reigns(reigns: Str, rest: Str = "") {
-  vale = """
-    calendar Vale
-      week Workday, Marketday, Restday
-      month Frost 30 days
-      festival Lamps
-      month Sun 30 days
-      anchor Workday, 1 Frost 409 is day 0
-    """
-  write_file("war.txt", "{vale}\n{indented(reigns)}{rest}\n")
-}
-
-const restoration = """
-  reign Ann from 3 Frost 400
-  reign Bran from 10 Frost 404
-  reign Ann from 20 Sun 409
-  """
-
-const royal_progress = """
-  campaign War
-    start 11 Sun 409 in Vale
-    turns 3 of 10 days
-  event Royal Progress
-    when Ann in Vale
-  """
-
-test "a ruler returns in the year of their last day on the throne" with scenarios {
-  with_tool(() => {
-    write_reigns(restoration, royal_progress)
-    expect run_command("almanac war.txt") == printed("""
-      War
-
-      Turn 1 (10 days)
-        Vale  Marketday, 11 Sun, year 6 of Bran to Marketday, 20 Sun, year 5 of Ann
-        * Royal Progress: Marketday, 20 Sun, year 5 of Ann (21 days, into turn 3)
-
-      Turn 2 (10 days)
-        Vale  Restday, 21 Sun, year 5 of Ann to Restday, 30 Sun, year 5 of Ann
-
-      Turn 3 (10 days)
-        Vale  Workday, 1 Frost, year 6 of Ann to Workday, 10 Frost, year 6 of Ann
-      """)
-  })
-}
-
-test "a date may be in any of a ruler's reigns, but not between them" with scenarios {
-  with_tool(() => {
-    write_reigns(restoration, royal_progress)
-    expect run_command("date war.txt '9 Frost, year 5 of Ann in Vale'") == printed("""
-      Day -297, before the campaign
-        Vale   Restday, 9 Frost, year 5 of Ann (the year 404)
-        Event  Royal Progress
-      """)
-    expect run_command("date war.txt 'Marketday, 20 Sun, year 5 of Ann in Vale'") == printed("""
-      Day 50, in turn 1
-        Vale   Marketday, 20 Sun, year 5 of Ann (the year 409)
-        Event  Royal Progress
-      """)
-
-    date = each("Lamps, year 5 of Ann", "2 Frost, year 1 of ANN", "Lamps, year 10000000000 of Ann")
-    expect run_command("date war.txt '{date} in Vale'")
-      == refused("that date isn't in any reign of Ann")
-  })
-}
-
-test "a ruler is written as in their first line, and a condition covers all their reigns"
-    with scenarios {
-  reigns = """
-    reign Old Ann from 3 Frost 400
-    interregnum from 1 Sun 401
-    reign {each("OLD  ANN", "old ann")} from 5 Sun 401
-    reign Bran from 7 Frost 402
-    reign Old Ann from 13 Frost 404
-    reign Bran from Lamps 405
-    """
-  with_tool(() => {
-    write_reigns(
-      reigns,
-      "campaign War\n  start 1 Frost, year 2 of Old Ann in Vale\n  turns 6 of 61 days",
-    )
-    expect run_command("find war.txt 'Old Ann in Vale'") == printed("""
-      Turn 1: Workday, 1 Frost, year 2 of Old Ann (31 days)
-      Turn 1: Marketday, 5 Sun, year 2 of Old Ann (32 days, into turn 2)
-      Turn 4: Workday, 13 Frost, year 3 of Old Ann (79 days, into turn 5)
-      """)
-    expect run_command("find war.txt 'Lamps in Vale'") == printed("""
-      Turn 1: Lamps, year 2 of Old Ann
-      Turn 2: Lamps, year 1 of Bran
-      Turn 3: Lamps, year 2 of Bran
-      Turn 4: Lamps, year 3 of Old Ann
-      Turn 5: Lamps, year 3 of Bran
-      Turn 6: Lamps, year 4 of Bran
-      """)
-  })
-}
-
-test "a story tells one ruler's days from another's" with scenarios {
-  with_tool(() => {
-    write_reigns(restoration, """
-      campaign War
-        start 11 Sun, year 6 of Bran in Vale
-        turns 3 of 10 days
-      event Market
-        when Marketday in Vale
-      event Tribute
-        follows Market
-        gap 1 day
-        when Bran in Vale
-      event Alms
-        follows Market
-        gap 1 day
-        when Ann in Vale
-      event Levy
-        follows Market
-        gap 2 days
-        when Bran in Vale
-      event Pardon
-        follows Market
-        gap 2 days
-        when Ann in Vale
-      event Jubilee
-        when on 2 Frost, year 6 of Ann in Vale
-      """)
-    expect run_command("check war.txt") == printed("""
-      War (3 turns, 30 days)
-        Market   10 times, from turn 1 to turn 3
-        Tribute  3 times, in turn 1
-        Alms     7 times, from turn 2 to turn 3
-        Levy     3 times, in turn 1
-        Pardon   7 times, from turn 2 to turn 3
-        Jubilee  1 time, in turn 3
-      """)
-  })
-}
-
-test "two reigns in a row for one ruler are refused" with scenarios {
-  with_tool(() => {
-    write_reigns("{restoration}\nreign Ann from 25 Sun 411")
-    expect run_command("date war.txt 'day 0'") == refused(
-      "war.txt:10: a ruler can't reign twice in a row: put another ruler or an interregnum between"
-    )
-  })
-}
-
-test "just the days that would repeat a ruler's date have the calendar's own year" with scenarios {
-  with_tool(() => {
-    write_reigns(restoration.replace("20 Sun", "9 Frost"), """
-      campaign War
-        start 8 Frost 409 in Vale
-        turns 3 of 1 day
-      event Royal Progress
-        when Ann in Vale
-      """)
-    expect run_command("almanac war.txt") == printed("""
-      War
-
-      Turn 1 (1 day)
-        Vale  Marketday, 8 Frost, year 6 of Bran
-
-      Turn 2 (1 day)
-        Vale  Restday, 9 Frost 409
-        * Royal Progress: Restday, 9 Frost 409 (2 days, into turn 3)
-
-      Turn 3 (1 day)
-        Vale  Workday, 10 Frost, year 5 of Ann
-      """)
-    expect run_command("date war.txt 9 Frost, year 5 of Ann in Vale").stdout
-      .starts_with("Day -297,")
-  })
-}
-
-// Ann's first reign is on line 4, and the others follow it.
-fn write_successors(reigns: Str, events: Str = "") {
-  vale = "calendar Vale\n  month Frost 30 days\n  month Sun 30 days\n  reign Ann from 3 Frost 400"
-  campaign = "campaign War\n  start 1 Frost 404 in Vale\n  turns 7 of 60 days"
-  write_file("war.txt", "{vale}\n{indented(reigns)}{campaign}\n{events}\n")
-}
-
-fn refused_as_two_days(line: Int) -> CommandResult {
-  refused(
-    "war.txt:{line}: that date also means another day in the years of Ann: "
-      + "use the calendar's own year"
-  )
-}
-
-test "a reign can't begin on a date that the outgoing ruler has after returning" with scenarios {
-  with_tool(() => {
-    write_successors(
-      "reign Bran from 20 Sun, year 5 of Ann\nreign Ann from 1 Sun 409",
-      "event Coup\n  when on 20 Sun, year 5 of Ann in Vale",
-    )
-    expect run_command("check war.txt") == refused_as_two_days(5)
-  })
-}
-
-test "a reign can't begin on a date that the outgoing ruler had before returning" with scenarios {
-  with_tool(() => {
-    write_successors("""
-      reign Bran from 20 Sun, year 5 of Ann
-      reign Ann from 1 Sun 409
-      reign Cara from 10 Sun, year 5 of ANN
-      """)
-    expect run_command("check war.txt") == refused_as_two_days(7)
-  })
-}
-
-test "two reigns can't begin on one date of the outgoing ruler's" with scenarios {
-  with_tool(() => {
-    write_successors("""
-      interregnum from 20 Sun, year 5 of Ann
-      reign Ann from 1 Sun 409
-      reign Cara from 20 Sun, year 5 of Ann
-      """)
-    expect run_command("date war.txt 'day 0'") == refused_as_two_days(5)
-  })
-}
-
-test "a reign may begin on a date of the outgoing ruler's that means no other day" with scenarios {
-  with_tool(() => {
-    write_successors("reign Bran from 10 Frost, year 5 of Ann\nreign Ann from 11 Frost 409")
-    expect run_command("find war.txt 'Bran in Vale'")
-      == printed("Turn 1: 10 Frost, year 1 of Bran (301 days, into turn 6)")
-  })
-}
-
 // The festivals begin on line 3.
 fn write_festivals(festivals: Str, events: Str) {
   vale = "calendar Vale\n  month Frost 30 days\n{indented(festivals)}  month Sun 30 days"

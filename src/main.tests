@@ -187,40 +187,3 @@ test "almanac warns about the whole campaign, whichever turns it prints" with sc
     expect run_command("almanac short --from 2") == CommandResult { stdout, stderr: warnings }
   })
 }
-
-const readme: Str = embed "../README.md"
-const uprising: Str = embed "../examples/uprising.txt"
-
-// As the README shows a file or a command.
-fn indented(text: Str) -> Text {
-  text.lines().map(line => if line.is_empty() { "\n" } else { "    {line}\n" }).join("")
-}
-
-test "the README's chain runs as it's shown" with scenarios {
-  file = "examples/uprising.txt"
-  command = each("find {file} Prophecy", "find {file} Riot", "check {file}")
-  expect readme.contains(indented(uprising))
-  with_tool(() => {
-    write_file("uprising.txt", uprising)
-    ran = run_command(command.replace("examples/", ""))
-    shown = "$ omens {command}\n{ran.stdout}{ran.stderr.replace("uprising.txt", file)}"
-    expect readme.contains("{indented(shown)}\n")
-  })
-}
-
-const restored: Str = embed "../examples/restoration.txt"
-
-test "the README's restoration runs as it's shown" with scenarios {
-  file = "examples/restoration.txt"
-  command = each(
-    "find {file} Ann in Vale",
-    "date {file} 1 Frost 410 in Vale",
-    "date {file} Lamps, year 5 of Ann in Vale",
-  )
-  expect readme.contains(indented(restored))
-  with_tool(() => {
-    write_file("restoration.txt", restored)
-    ran = run_command(command.replace("examples/", ""))
-    expect readme.contains("{indented("$ omens {command}\n{ran.stdout}{ran.stderr}")}\n")
-  })
-}

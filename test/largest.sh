@@ -2,10 +2,7 @@
 # Runs each command of the built program, $PROGRAM, on the longest leap cycle and the longest
 # campaign that the limits allow.
 set -eu
-
-same() {
-  [ "$1" = "$2" ] || { echo "expected: $2"; echo "but got:  $1"; exit 1; }
-}
+. "$(dirname "$0")/helpers.sh"
 
 # The leap rule repeats after 1,000,000 years of 5 months. Prints a campaign with the given turns.
 campaign() {

@@ -1,10 +1,7 @@
 #!/bin/sh
 # Runs each command of the built program, $PROGRAM, on stories that fill the longest campaign.
 set -eu
-
-same() {
-  [ "$1" = "$2" ] || { echo "expected: $2"; echo "but got:  $1"; exit 1; }
-}
+. "$(dirname "$0")/helpers.sh"
 
 # Tenth has a million occurrences, on days 0, 10, 20 and so on.
 campaign() {

@@ -2,10 +2,7 @@
 # Runs each command of the built program, $PROGRAM, on two rulers who take a million turns on the
 # throne.
 set -eu
-
-same() {
-  [ "$1" = "$2" ] || { echo "expected: $2"; echo "but got:  $1"; exit 1; }
-}
+. "$(dirname "$0")/helpers.sh"
 
 # Prints a campaign whose years last $1 days. Ann's reigns last $2 days, and Bran's $3.
 campaign() {

@@ -95,6 +95,13 @@ test "find refuses what it doesn't know" with scenarios {
   })
 }
 
+test "a control character in a date or a condition is refused in the same words" with scenarios {
+  with_tool(() => {
+    expect run_command("{each("date", "find")} war 'day \u{1b}'")
+      == refused("control characters aren't allowed")
+  })
+}
+
 const short_war = """
   calendar Vale
     week Work, Rest

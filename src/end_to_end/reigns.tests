@@ -159,6 +159,22 @@ test "just the days that would repeat a ruler's date have the calendar's own yea
   })
 }
 
+test "repeated dates keep the calendar's own year from one turn into the next" with scenarios {
+  reigns = "reign Ann from 3 Frost 1\nreign Bran from 8 Frost 2\nreign Ann from 6 Frost 3"
+  with_tool(() => {
+    Vale { reigns, start: "5 Frost 3 in Vale", turns: "2 of 2 days" }.write()
+    expect run_command("almanac war.txt") == printed("""
+      War
+
+      Turn 1 (2 days)
+        Vale  Restday, 5 Frost, year 2 of Bran to Workday, 6 Frost 3
+
+      Turn 2 (2 days)
+        Vale  Marketday, 7 Frost 3 to Restday, 8 Frost, year 2 of Ann
+      """)
+  })
+}
+
 fn refused_as_two_days(line: Int) -> CommandResult {
   refused(
     "war.txt:{line}: that date also means another day in the years of Ann: "
@@ -214,5 +230,31 @@ test "a reign may begin on a date of the outgoing ruler's that means no other da
     Vale { ..ann_returns, reigns, start: "1 Frost 404 in Vale", turns: "7 of 60 days" }.write()
     expect run_command("find war.txt 'Bran in Vale'")
       == printed("Turn 1: Workday, 10 Frost, year 1 of Bran (306 days, into turn 6)")
+  })
+}
+
+test "the date on which a ruler falls is refused outside the line that ends their reign"
+    with scenarios {
+  reigns = "reign Ann from 3 Frost 1\nreign Bran from Workday, 8 Frost, year 2 of Ann"
+  with_tool(() => {
+    Vale { reigns }.write()
+    expect run_command("date war.txt '8 Frost, year 2 of Ann in Vale'")
+      == refused("that date isn't in the reign of Ann. It's Workday, 8 Frost, year 1 of Bran")
+  })
+}
+
+test "a reign's date is checked like any other, and can't be in the new ruler's years"
+    with scenarios {
+  (date, message) = each(
+    (
+      "Restday, 8 Frost, year 2 of Ann",
+      "that date doesn't fall on Restday. It's Workday, 8 Frost, year 2 of Ann",
+    ),
+    ("2 Frost, year 1 of Ann", "that date isn't in the reign of Ann. It's Marketday, 2 Frost 1"),
+    ("8 Frost, year 1 of Bran", "Vale has no ruler called \"Bran\""),
+  )
+  with_tool(() => {
+    Vale { reigns: "reign Ann from 3 Frost 1\nreign Bran from {date}" }.write()
+    expect run_command("date war.txt 'day 0'") == refused("war.txt:7: {message}")
   })
 }

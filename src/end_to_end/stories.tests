@@ -40,6 +40,20 @@ test "an event foretells each occurrence of its leader on the nearest day that f
   })
 }
 
+test "with no gap, the nearest day that fits may be years away" with scenarios {
+  with_tool(() => {
+    Vale { turns: "60 of 10 days" }.write("""
+      event Oath
+        when on day 0
+      event Revenge
+        follows Oath
+        when after day 452
+        when Lamps in Vale
+      """)
+    expect run_command("find war.txt Revenge") == printed("Turn 48: Lamps 23")
+  })
+}
+
 test "a leader has to be above its event" with scenarios {
   with_tool(() => {
     fair_war.write("event Riot\n  follows Famine\nevent Famine\n  when Frost in Vale")

@@ -1,33 +1,38 @@
-// Reigns and interregnums whose first day is written in the outgoing ruler's years. That ruler no
-// longer reigns on the day, so one who reigns twice may have the same date on another.
-import ./calendar { Date }
+// A handover is a reign or an interregnum whose first day is written in the outgoing ruler's years.
+// That ruler no longer reigns on the day, so one who reigns twice may have the date on another.
 import ./days { Day }
 import ./kingdom { Kingdom, WrittenDate }
 import ./outline { LineProblem }
 import ./reigns { RegnalDate }
 
-pub data Handover { line: Int, date: RegnalDate }
+data Handover { line: Int, date: RegnalDate }
 
-// Returns the first day of the next reign or interregnum, and its date if it's a handover.
-pub fn accession_day(realm: Kingdom, written: WrittenDate) -> (Day, RegnalDate?) {
-  if written.ruler is some(name) and realm.names.get(name) is some(:ruler(ruler)) {
-    place = realm.anniversary(written.day, written.month)
-    date = Date { year: written.year, month: place.month, day: place.day }
-    regnal = RegnalDate { ruler, date }
-    if realm.reigns.handover_day(realm.calendar, regnal) is some(day) {
-      if written.weekday is some(weekday) { realm.need_weekday(weekday, day) }
-      return (day, regnal)
+// A calendar's handovers are kept until its last line has been read, since a later reign can give
+// a date its second meaning.
+pub type Handovers { all: List<Handover> = [] }
+
+pub fn Handovers.new() -> Handovers { Handovers {} }
+
+// Returns the day on which a line's reign or interregnum begins, and notes it if it's a handover.
+pub fn Handovers.accession_day(edit self, realm: Kingdom, written: WrittenDate, line: Int) -> Day {
+  realm.day_by(written, (name, date) => {
+    if realm.names.get(name) is some(:ruler(ruler)) {
+      regnal = RegnalDate { ruler, date }
+      if realm.reigns.handover_day(realm.calendar, regnal) is some(day) {
+        @all.push(Handover { line, date: regnal })
+        return day
+      }
     }
-  }
 
-  (realm.day_of(written), none)
+    realm.regnal_day(name, date)
+  })
 }
 
 // Fails at the first handover whose date also means another day. The kingdom needs all its reigns.
-pub fn need_one_meaning(realm: Kingdom, handovers: [Handover]) {
+pub fn Handovers.need_one_meaning(self, realm: Kingdom) {
   // Most rulers reign once, and so fall once, on a later date than any of theirs.
   rulers = realm.reigns.rulers
-  doubtful = handovers.filter(handover => rulers[handover.date.ruler].reigns.size > 1)
+  doubtful = @all.filter(handover => rulers[handover.date.ruler].reigns.size > 1)
   at = first_ambiguous(realm, doubtful) else return
   fail LineProblem {
     line: doubtful[at].line,

@@ -3,7 +3,7 @@ import ./calendar { Calendar, Date }
 import ./days { Day }
 import ./reigns { RegnalDate, Reigns }
 import ./seasons { Season }
-import ./tokens { Tokens, name_key, problem }
+import ./tokens { Problem, Tokens, name_key, problem }
 import ./week { Week }
 
 // What a name stands for in a kingdom, as an index into the list of those things.
@@ -93,6 +93,12 @@ pub fn Kingdom.anniversary(self, day: Int?, name: Str) -> seasons.Anniversary {
   seasons.Anniversary { month: index, day: number }
 }
 
+// Looks up the day and the month. The year stays as it's written, so it may be a ruler's.
+pub fn Kingdom.numbered(self, written: WrittenDate) -> Date {
+  place = @anniversary(written.day, written.month)
+  Date { year: written.year, month: place.month, day: place.day }
+}
+
 pub fn Kingdom.weekday_named(self, name: Str) -> Int {
   some(:weekday(index)) =
     @names.get(name) else fail problem("{@name} has no weekday called \"{name}\"")
@@ -136,7 +142,8 @@ fn Kingdom.plain_day(self, date: Date) -> Day {
   fail problem("that date is more than {days.last_day.with_commas()} days from day 0")
 }
 
-fn Kingdom.regnal_day(self, ruler: Str, date: Date) -> Day {
+// Returns the first day that has this date in one of the ruler's reigns.
+pub fn Kingdom.regnal_day(self, ruler: Str, date: Date) -> Day {
   claim if succeeds {
     @reigns.court_date(@calendar, result) is some(regnal)
       and @names.get(ruler) == :ruler(regnal.ruler)
@@ -160,6 +167,8 @@ fn Kingdom.regnal_day(self, ruler: Str, date: Date) -> Day {
 
   if @reigns.day_of(@calendar, RegnalDate { ruler: index, date }) is some(day) { return day }
 
+  // A ruler who reigns once has one count of years, so the refusal can carry that on and say which
+  // day the date would be. One who returns has a count for each reign, and any could be meant.
   named = @reigns.rulers[index]
   [reign] = named.reigns else fail problem("that date isn't in any reign of {named.name}")
   day = @plain_day(@reigns.plain_date(reign, date) else panic("a written year is small"))
@@ -220,15 +229,23 @@ pub fn Kingdom.day_of(self, written: WrittenDate) -> Day {
     calendar.day_is_in_its_month(@calendar, day)
   }
 
-  place = @anniversary(written.day, written.month)
-  date = Date { year: written.year, month: place.month, day: place.day }
-  day = if written.ruler is some(ruler) { @regnal_day(ruler, date) } else { @plain_day(date) }
+  @day_by(written, (ruler, date) => @regnal_day(ruler, date))
+}
+
+// Like `day_of`, but `regnal_day` says which day is meant by a ruler's name and a date of theirs.
+pub fn Kingdom.day_by(
+  self,
+  written: WrittenDate,
+  regnal_day: fn(Str, Date) -> Day fails Problem,
+) -> Day {
+  date = @numbered(written)
+  day = if written.ruler is some(ruler) { regnal_day(ruler, date) } else { @plain_day(date) }
   if written.weekday is some(name) { @need_weekday(name, day) }
 
   day
 }
 
-pub fn Kingdom.need_weekday(self, name: Str, day: Day) {
+fn Kingdom.need_weekday(self, name: Str, day: Day) {
   weekday = @weekday_named(name)
   if @week?.weekday(@calendar, day) != weekday {
     fail problem("that date doesn't fall on {name}. It's {@date_text(day)}")

@@ -1,13 +1,12 @@
 // Reads a `calendar` block. Its months and its reigns go in order, but the kinds of line may be
 // mixed freely.
 import unicode
-import ./calendar { Calendar, Date, Leap, Month, max_year_days }
+import ./calendar { Calendar, Leap, Month, max_year_days }
 import ./days { Day }
-import ./handovers { Handover, accession_day, need_one_meaning }
+import ./handovers { Handovers }
 import ./kingdom { Kingdom, Names, WrittenDate, read_date, read_day_and_month }
 import ./leap { Interval, LeapYears }
-import ./outline { Block }
-import ./reigns { RegnalDate }
+import ./outline { Block, Line }
 import ./seasons { Season }
 import ./tokens { Tokens, need_capital, problem }
 import ./week { Week }
@@ -32,23 +31,21 @@ pub fn read_kingdom(world: World, take name: Text, block: Block) -> Kingdom {
     line.read((edit words) => read_anchor(edit words, world, edit realm))
   }
 
-  var dated = List<Handover>()
+  var handovers = Handovers()
   for line in block.body {
     invariant realm.is_well_formed()
 
-    var regnal: RegnalDate? = none
     match line.keyword {
       "season" => line.read((edit words) => read_season(edit words, edit realm))
-      "reign" => regnal = line.read((edit words) => read_reign(edit words, edit realm))
-      "interregnum" =>
-        regnal = line.read((edit words) => read_accession(edit words, none, edit realm))
+      "reign" => line.read((edit words) => read_reign(edit words, line, edit realm, edit handovers))
+      "interregnum" => line.read((edit words) => {
+        read_accession(edit words, line, none, edit realm, edit handovers)
+      })
       else => {}
     }
-
-    if regnal is some(date) { dated.push(Handover { line: line.number, date }) }
   }
 
-  need_one_meaning(realm, dated)
+  handovers.need_one_meaning(realm)
   realm
 }
 
@@ -180,9 +177,7 @@ fn anchor(edit realm: Kingdom, written: WrittenDate, day: Day) {
   claim if succeeds { realm.is_date_of(written, day) }
   claim if succeeds and (old realm).is_well_formed() { realm.is_well_formed() }
 
-  place = realm.anniversary(written.day, written.month)
-  date = Date { year: written.year, month: place.month, day: place.day }
-  moved = realm.calendar.anchored(date, day)
+  moved = realm.calendar.anchored(realm.numbered(written), day)
     else fail problem("year 1 would begin more than {days.last_day.with_commas()} days from day 0")
 
   // The date's year may lack it. That's checked after the move, which brings the year into range.
@@ -214,28 +209,35 @@ fn read_season(edit words: Tokens, edit realm: Kingdom) {
 }
 
 // "Aldric II from 3 Thaw 400"
-fn read_reign(edit words: Tokens, edit realm: Kingdom) -> RegnalDate? {
+fn read_reign(edit words: Tokens, line: Line, edit realm: Kingdom, edit handovers: Handovers) {
   claim if succeeds and (old realm).is_well_formed() { realm.is_well_formed() }
 
   name = words.name("a ruler")
   if realm.names.get(name) is some(:ruler(restored)) {
-    return read_accession(edit words, restored, edit realm)
+    read_accession(edit words, line, restored, edit realm, edit handovers)
+    return
   }
 
   need_capital(name)
   ruler = realm.reigns.edit_value(reigns => reigns.add_ruler(name))
-  regnal = read_accession(edit words, ruler, edit realm)
+  read_accession(edit words, line, ruler, edit realm, edit handovers)
+
+  // A new ruler has no years until their reign has begun. So their name is defined last, and a date
+  // on this line that uses it is refused as it would be on any line above.
   realm.names.define(name, :ruler(ruler))
-  regnal
 }
 
-// Returns the date, if it's in the outgoing ruler's years.
-fn read_accession(edit words: Tokens, ruler: Int?, edit realm: Kingdom) -> RegnalDate? {
+// "from 3 Thaw 400". With no ruler, it's an interregnum that begins.
+fn read_accession(
+  edit words: Tokens,
+  line: Line,
+  ruler: Int?,
+  edit realm: Kingdom,
+  edit handovers: Handovers,
+) {
   words.need("from")
-  (first, regnal) = accession_day(realm, read_date(edit words))
+  first = handovers.accession_day(realm, read_date(edit words), line.number)
   realm.reigns.edit_value(reigns => reigns.add(realm.calendar, ruler, first)) catch flaw {
     fail problem(flaw.message)
   }
-
-  regnal
 }

@@ -1,7 +1,7 @@
 // Finds out whether an event misses the whole campaign, and why.
 import ./condition { Clause, all_hold, all_of }
 import ./days { Day, last_day }
-import ./leap { common_period }
+import ./meeting { first_meeting, never_meet }
 import ./turns { Turns }
 
 // How far past the campaign we look for an event's next day.
@@ -14,13 +14,6 @@ pub type Outlook =
 
 // `conflict` has the text of some clauses that never all hold in the campaign.
 pub data Diagnosis { conflict: List<Text>, outlook: Outlook }
-
-// The clauses don't all hold on any day from `first` to `last`.
-pub spec fn never_meet(clauses: [Clause], first: Int, last: Int) -> Bool {
-  every day: Day {
-    if first <= day <= last { not all_hold(clauses, day) }
-  }
-}
 
 // Whether all that a diagnosis says is so, for a campaign from `first` to `last`.
 pub spec fn Diagnosis.is_true(self, clauses: [Clause], first: Day, last: Day) -> Bool {
@@ -110,8 +103,8 @@ fn investigate(clauses: [Clause], first: Day, last: Day) -> Finding {
 
     // New days are tried first, so that wrong guesses don't all go through the same ones.
     guess = needed(order, vetoes).map(at => clauses[at])
-    day = first_match(guess, reached, min(reached + (reached - first), last))
-      else first_match(guess, first, last)
+    day = first_meeting(guess, reached, min(reached + (reached - first), last))
+      else first_meeting(guess, first, last)
       else return :conflict(guess)
 
     failing = order.filter(at => not clauses[at].condition.stretch(day).holds)
@@ -120,7 +113,7 @@ fn investigate(clauses: [Clause], first: Day, last: Day) -> Finding {
     reached = max(reached, day)
   }
 
-  match first_match(clauses, reached, last) {
+  match first_meeting(clauses, reached, last) {
     some(day) => :met_on(day)
     none => :conflict(conflicting(clauses, first, last))
   }
@@ -157,49 +150,10 @@ fn conflicting(clauses: [Clause], first: Day, last: Day) -> List<Clause> {
     invariant never_meet(kept.map(at => clauses[at]), first, last)
 
     others = kept.filter(at => at != spare)
-    if first_match(others.map(at => clauses[at]), first, last) is none { kept = others }
+    if first_meeting(others.map(at => clauses[at]), first, last) is none { kept = others }
   }
 
   kept.map(at => clauses[at])
-}
-
-// One clause that's slow to repeat, or never does, would have the search go through all the days.
-// So the clauses that soon repeat together are tried by themselves first, in case they clash.
-fn first_match(clauses: [Clause], first: Day, last: Day) -> Day? {
-  claim if result is some(day) { first <= day <= last and all_hold(clauses, day) }
-  claim never_meet(clauses, first, if result is some(day) { day - 1 } else { last })
-
-  for period in paired_periods(clauses) {
-    if period > last - first { break }
-    in_step = clauses.filter(clause => clause.condition.period() is some(own) and period % own == 0)
-    if search(in_step, first, last) is none { return none }
-  }
-
-  search(clauses, first, last)
-}
-
-// The numbers of days after which any one or two of the clauses repeat, from the shortest up.
-fn paired_periods(clauses: [Clause]) -> List<Int> {
-  own = Set.of(clauses.filter_map(clause => clause.condition.period())).keys()
-  Set.of(own.flat_map(a => own.filter_map(b => common_period(a, b)))).keys().sorted()
-}
-
-// Cycles that don't meet in one common period never will, so the search can stop there.
-fn search(clauses: [Clause], first: Day, last: Day) -> Day? {
-  claim if result is some(day) { first <= day <= last and all_hold(clauses, day) }
-  claim never_meet(clauses, first, if result is some(day) { day - 1 } else { last })
-
-  event = all_of(clauses)
-  if event.period() is some(period) and period <= last - first {
-    found = event.find(true, first, first + period - 1)
-    if found is none {
-      proof condition.one_period_settles_it(event, period, first)
-    }
-
-    return found
-  }
-
-  event.find(true, first, last)
 }
 
 fn texts(clauses: [Clause]) -> List<Text> { clauses.map(clause => clause.text) }

@@ -51,12 +51,6 @@ test "an event is called impossible only if a whole period of its cycles was sea
   expect diagnosis_of("Rare and Seventh", first: last_day - 999)?.outlook == :not_within(980)
 }
 
-test "a match on the last day of the common period is found" {
-  // The cycles repeat every 35 days, which are days 36 to 70.
-  expect first_match(event_or_condition(read_world(fairs), "Fifth and Seventh").clauses, 36, 999)
-    == 70
-}
-
 const salt_war: Str = embed "../examples/salt-war.txt"
 
 // This runs out of time if the ten million days ahead are searched for each clause.

@@ -1,7 +1,15 @@
-// Finds out whether an event misses the whole campaign, and why.
+// Finds out whether an event misses the whole campaign, and why. It takes three steps:
+//
+// 1. Search the campaign. Most events occur in it, and need nothing more.
+// 2. Search the campaign and the days ahead together, for the event's next day or else a conflict.
+// 3. If there's a next day, blame the clauses that conflict in the campaign alone. If there's none,
+//    blame that conflict, which lasts forever if one whole period of it has been searched.
+//
+// conflicts.stet chooses the clauses to blame, and meeting.stet does each of its searches.
 import ./condition { Clause, all_hold, all_of }
+import ./conflicts { meeting_or_conflict }
 import ./days { Day, last_day }
-import ./meeting { first_meeting, never_meet }
+import ./meeting { never_meet }
 import ./turns { Turns }
 
 // How far past the campaign we look for an event's next day.
@@ -44,20 +52,15 @@ pub fn diagnose(clauses: [Clause], turns: Turns) -> Diagnosis? {
 
   claim if result is some(found) { found.is_true(clauses, turns.first_day(), turns.last_day()) }
 
-  if all_of(clauses).find(true, turns.first_day(), turns.last_day()) is not none { return none }
-
-  explain(clauses, turns.first_day(), turns.last_day())
-}
-
-fn explain(clauses: [Clause], first: Day, last: Day) -> Diagnosis {
-  proved require first <= last and never_meet(clauses, first, last)
-  claim result.is_true(clauses, first, last)
+  (first, last) = (turns.first_day(), turns.last_day())
+  if all_of(clauses).find(true, first, last) is not none { return none }
 
   horizon: Day = min(last + days_to_look_ahead, last_day)
-  conflict = match investigate(clauses, first, horizon) {
+  conflict = match meeting_or_conflict(clauses, first, horizon) {
     :conflict(lasting) => lasting
     :met_on(next) => {
-      :conflict(passing) = investigate(clauses, first, last) else panic("it misses the campaign")
+      :conflict(passing) =
+        meeting_or_conflict(clauses, first, last) else panic("it misses the campaign")
       return Diagnosis { conflict: texts(passing), outlook: :next_on(next) }
     }
   }
@@ -71,89 +74,6 @@ fn explain(clauses: [Clause], first: Day, last: Day) -> Diagnosis {
   }
 
   Diagnosis { conflict: texts(conflict), outlook }
-}
-
-type Finding = met_on(Day) | conflict(List<Clause>)
-
-// Whether these are some of the clauses, and never meet from `first` to `last`.
-spec fn is_conflict(chosen: [Clause], clauses: [Clause], first: Day, last: Day) -> Bool {
-  never_meet(chosen, first, last) and every clause in chosen {
-    any own in clauses { identical(own, clause) }
-  }
-}
-
-// A few guesses usually do, but cycles that nest in each other can need one for each day.
-const most_guesses = 1000
-
-// Finds the first day on which all the clauses hold, or else the conflict that `conflicting` would.
-// That searches all the days for each clause that it leaves out. So this guesses its answer from
-// a few days, and searches for the guess alone. A day that refutes one guess informs the next.
-fn investigate(clauses: [Clause], first: Day, last: Day) -> Finding {
-  proved require first <= last
-  claim match result {
-    :met_on(day) =>
-      first <= day <= last and all_hold(clauses, day) and never_meet(clauses, first, day - 1)
-    :conflict(chosen) => is_conflict(chosen, clauses, first, last)
-  }
-
-  order = sparing_order(clauses)
-  var vetoes = Vetoes(), reached = first
-  for _ in 0..most_guesses {
-    invariant first <= reached <= last and never_meet(clauses, first, reached - 1)
-
-    // New days are tried first, so that wrong guesses don't all go through the same ones.
-    guess = needed(order, vetoes).map(at => clauses[at])
-    day = first_meeting(guess, reached, min(reached + (reached - first), last))
-      else first_meeting(guess, first, last)
-      else return :conflict(guess)
-
-    failing = order.filter(at => not clauses[at].condition.stretch(day).holds)
-    final = failing.last() else return :met_on(day)
-    vetoes.get_or_insert(final, []).push(failing)
-    reached = max(reached, day)
-  }
-
-  match first_meeting(clauses, reached, last) {
-    some(day) => :met_on(day)
-    none => :conflict(conflicting(clauses, first, last))
-  }
-}
-
-// The order in which to try leaving out the clauses. Those that don't repeat come first, since only
-// a conflict between cycles can be shown to be forever.
-fn sparing_order(clauses: [Clause]) -> List<Int> {
-  List.filled_by(clauses.size, at => at).sorted_by(at => clauses[at].condition.period() is not none)
-}
-
-// For each of some days, the clauses that fail on it, filed under the last of them in that order.
-type Vetoes = Map<Int, List<List<Int>>>
-
-// The clauses that `conflicting` would keep if there were only those days.
-fn needed(order: [Int], vetoes: Vetoes) -> List<Int> {
-  var kept = Set<Int>()
-  for at in order {
-    own = vetoes.get(at) else continue
-    if own.any(failing => not failing.any(other => kept.has(other))) { kept.add(at) }
-  }
-
-  kept.keys().sorted()
-}
-
-// Leaves out each clause without which the rest still never hold from `first` to `last`.
-fn conflicting(clauses: [Clause], first: Day, last: Day) -> List<Clause> {
-  proved require never_meet(clauses, first, last)
-  claim is_conflict(result, clauses, first, last)
-
-  var kept = List.filled_by(clauses.size, at => at)
-  for spare in sparing_order(clauses) {
-    invariant every at in kept { 0 <= at < clauses.size }
-    invariant never_meet(kept.map(at => clauses[at]), first, last)
-
-    others = kept.filter(at => at != spare)
-    if first_meeting(others.map(at => clauses[at]), first, last) is none { kept = others }
-  }
-
-  kept.map(at => clauses[at])
 }
 
 fn texts(clauses: [Clause]) -> List<Text> { clauses.map(clause => clause.text) }

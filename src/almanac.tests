@@ -1,6 +1,6 @@
 // Compares what `find` prints for a generated campaign file with a slow model. The model walks
 // through the days one by one, and calls none of the program's code.
-import ./condition_reader { event_or_condition }
+import ./arguments { event_or_condition }
 import ./world_reader { read_world }
 
 type Small = Int where 1 <= it <= 4

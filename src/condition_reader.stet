@@ -5,24 +5,8 @@ import ./facts { Weekday }
 import ./kingdom { Kingdom, read_day_and_month }
 import ./moon { Phase }
 import ./seasons { Anniversary }
-import ./story { Timing }
 import ./tokens { Tokens, name_key, problem }
 import ./world { World }
-
-// Returns the timing of the event that has this title, or else reads the text as a condition.
-pub fn event_or_condition(world: World, text: Str) -> Timing {
-  if world.events.get(name_key(text)) is some(event) { return event.timing }
-
-  var words = Tokens.new(text)
-  {
-    clauses = read_clauses(edit words, world)
-    words.need_end()
-    Timing { clauses }
-  } catch e {
-    advice = words.capitals_advice(world.names())
-    fail problem("no event has that title, and it isn't a condition: {e.message}{advice}")
-  }
-}
 
 // Reads a condition, as the clauses that all have to hold.
 pub fn read_clauses(edit words: Tokens, world: World) -> List<Clause> {

@@ -21,10 +21,9 @@ const vale = """
   """
 
 fn clauses_of(text: Str) -> List<Clause> {
-  var words = Tokens.new(text)
-  clauses = read_clauses(edit words, read_world(vale))
-  words.need_end()
-  clauses
+  world = read_world(vale)
+  var tokens = Tokens.new(text)
+  tokens.read_all((edit words) => read_clauses(edit words, world))
 }
 
 // The matching days in the first two years.

@@ -1,5 +1,5 @@
 import random
-import ./condition_reader { event_or_condition }
+import ./arguments { event_or_condition }
 import ./model_calendars { between, one_of }
 import ./world_reader { read_world }
 

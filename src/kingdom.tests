@@ -25,9 +25,7 @@ fn sample() -> Kingdom {
 
 fn day_written(text: Str) -> Day {
   var tokens = Tokens.new(text)
-  written = read_date(edit tokens)
-  tokens.need_end()
-  sample().day_of(written)
+  sample().day_of(tokens.read_all(read_date))
 }
 
 test "dates are written with their weekday and their reign" {

@@ -3,10 +3,10 @@ import cli
 import io
 import system
 import ./almanac { Almanac }
-import ./condition_reader { event_or_condition }
+import ./arguments { day_named, event_or_condition }
 import ./outline { LineProblem }
 import ./reports
-import ./tokens { Problem, Tokens, problem }
+import ./tokens { Problem, problem }
 import ./turns { Count }
 import ./world { Event, World }
 import ./world_reader { read_world }
@@ -46,15 +46,7 @@ fn load(file: cli.File) -> World {
 
 fn show_date(file: cli.File, date: Words) -> u8 {
   world = load(file)
-  var words = Tokens.new(date.join(" "))
-  day = {
-    named = world.read_day(edit words)
-    words.need_end()
-    named
-  } catch e {
-    fail problem("{e.message}{words.capitals_advice(world.names())}")
-  }
-
+  day = day_named(world, date.join(" "))
   io.write_stdout(reports.day_report(world, day))
   0
 }

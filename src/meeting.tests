@@ -1,4 +1,4 @@
-import ./condition_reader { event_or_condition }
+import ./arguments { event_or_condition }
 import ./world_reader { read_world }
 
 test "a match on the last day of the common period is found" {

@@ -32,9 +32,7 @@ pub fn Line.problem(self, message: Str) -> LineProblem { LineProblem { line: @nu
 pub fn Line.read<T>(self, reader: fn(edit Tokens) -> T fails Problem) -> T {
   {
     var tokens = Tokens.new(@rest)
-    value = reader(edit tokens)
-    tokens.need_end()
-    value
+    tokens.read_all(reader)
   } catch e {
     fail @problem(e.message)
   }

@@ -109,8 +109,12 @@ pub fn Tokens.need_unit(edit self, unit: Str) {
   if not @eat(unit) { @need("{unit}s") }
 }
 
-pub fn Tokens.need_end(self) {
+// Has `reader` take all that's left, and fails if it leaves anything.
+pub fn Tokens.read_all<T>(edit self, reader: fn(edit Tokens) -> T fails Problem) -> T {
+  value = reader(edit self)
   if not @is_at_end() { fail @unexpected("nothing more") }
+
+  value
 }
 
 // Takes a whole number. `what` names it in a message, as in "a year".
@@ -165,8 +169,8 @@ pub fn need_capital(name: Str) {
   }
 }
 
-// Advice to add to a refusal, for each name that the text spells out with a keyword in lower case.
-pub fn Tokens.capitals_advice(self, names: [Text]) -> Text {
+// Those of the names that the text spells out with a keyword in lower case.
+pub fn Tokens.names_lacking_capitals(self, names: [Text]) -> List<Text> {
   typed = @all.map(word => name_key(word))
   var spelled = Set<Text>()
   for name in names {
@@ -179,9 +183,7 @@ pub fn Tokens.capitals_advice(self, names: [Text]) -> Text {
     }
   }
 
-  spelled
-    .map(name => ". If you mean \"{name}\", keep its capitals, as it has a keyword in lower case")
-    .join("")
+  spelled.keys()
 }
 
 fn has_keyword(words: [Text]) -> Bool {
@@ -220,6 +222,5 @@ test "advice is for each name that's spelled out whole, with a keyword in lower 
     ("new Year or On high or market day", ""),
     ("renew year or on highs", ""),
   )
-  advice = Tokens.new(text).capitals_advice(names)
-  expect advice.split('"').filter(part => names.has(part)).join(",") == advised
+  expect Tokens.new(text).names_lacking_capitals(names).join(",") == advised
 }

@@ -1,19 +1,12 @@
 // Dates as a user gives and sees them, in drawn calendars that are anchored to each other.
 import random
-import ./condition_reader { event_or_condition }
+import ./arguments { day_named, event_or_condition }
 import ./model_calendars { Era, Known, Realm, draw_realms, one_of, window_size }
 import ./outline { LineProblem }
 import ./tokens { Problem }
 import ./world_reader { read_world }
 
 fn world_of(realms: [Realm]) -> World { read_world(realms.map(realm => realm.block).join("")) }
-
-fn day_named(world: World, text: Str) -> Day {
-  var words = Tokens.new(text)
-  day = world.read_day(edit words)
-  words.need_end()
-  day
-}
 
 test "each calendar writes the model's date for a day, and reads it back" (seed: u64, era: Era) {
   var rng = random.new(seed)

@@ -181,6 +181,15 @@ test "a name that's refused for its keyword in lower case is given as it's defin
   })
 }
 
+test "each name that lacks its capitals gets a sentence of advice" with scenarios {
+  with_tool(() => {
+    Vale { festivals: "festival Day of Ashes\nfestival New Year" }.write()
+    advice = capitals_advice("Day of Ashes") + capitals_advice("New Year")
+    expect run_command("date war.txt day of ashes or new year")
+      == refused("expected a day, but found \"of\"{advice}")
+  })
+}
+
 // Each kind of name, with a command that uses it. N stands for the name.
 table Usage    | defined: Str | command: Str | text: Str {
   calendar     | "Vale"       | "date"       | "1 Frost 1 in N"

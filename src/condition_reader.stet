@@ -55,14 +55,14 @@ fn read_clause(edit words: Tokens, world: World) -> Clause {
 }
 
 fn read_simple(edit words: Tokens, world: World) -> Condition {
-  if words.eat("before") { return :opposite(since(world.read_span(edit words).0)) }
-  if words.eat("after") { return since(world.read_span(edit words).1 + 1) }
-  if words.eat("on") {
+  if words.eat_opening(:before) { return :opposite(since(world.read_span(edit words).0)) }
+  if words.eat_opening(:after) { return since(world.read_span(edit words).1 + 1) }
+  if words.eat_opening(:on) {
     (first, last) = world.read_span(edit words)
     return during(first, last)
   }
 
-  if words.eat("monthday") {
+  if words.eat_opening(:monthday) {
     number = words.number("a day", 1, max_year_days)
     return monthdays(world.read_kingdom(edit words), number)
   }

@@ -15,8 +15,9 @@ pub fn name_key(name: Str) -> Text {
 // These words end a name, so no name can have them.
 const joining_words: List<Text> = ["and", "or", "not", "is", "in", "from", "every", "year"]
 
-// These begin a day or a condition, so they only get in the way at the start of a name.
-const opening_words: List<Text> = ["day", "turn", "on", "before", "after", "monthday"]
+// These begin a day or a condition, so they only get in the way at the start of a name. Readers
+// take them by `eat_opening`, so that the advice about capitals knows of each one.
+pub type OpeningWord = day | turn | on | before | after | monthday
 
 // `unclear_commas` has the position of each comma that could be part of a number, as in "1,461".
 pub type Tokens { all: List<Text>, unclear_commas: Set<Int>, at: Size = 0 }
@@ -87,6 +88,8 @@ pub fn Tokens.eat(edit self, phrase: Str) -> Bool {
   @at = at
   true
 }
+
+pub fn Tokens.eat_opening(edit self, word: OpeningWord) -> Bool { @eat(word.name) }
 
 pub fn Tokens.need(edit self, phrase: Str) {
   if not @eat(phrase) { fail @unexpected("\"{phrase}\"") }
@@ -187,7 +190,7 @@ pub fn Tokens.names_lacking_capitals(self, names: [Text]) -> List<Text> {
 }
 
 fn has_keyword(words: [Text]) -> Bool {
-  opening_words.has(words[0]) or words.any(word => joining_words.has(word))
+  OpeningWord.from_name(words[0]) is not none or words.any(word => joining_words.has(word))
 }
 
 test "a name runs until a number, a mark or a joining word" {

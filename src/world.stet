@@ -54,13 +54,13 @@ pub fn World.read_kingdom(self, edit words: Tokens) -> read Kingdom {
 
 // Reads "day 17", "3 Thaw 412 in Averon" or "turn 5", and returns its first and last days.
 pub fn World.read_span(self, edit words: Tokens) -> (Day, Day) {
-  if words.eat("turn") {
+  if words.eat_opening(:turn) {
     campaign = @campaign else fail problem("there are no turns until the campaign has been defined")
     turn = words.number("a turn", 1, campaign.turns.count())
     return (campaign.turns.first_day_of(turn), campaign.turns.last_day_of(turn))
   }
 
-  day = if words.eat("day") {
+  day = if words.eat_opening(:day) {
     Day(words.number("a day", -last_day, last_day))
   } else {
     written = read_date(edit words)

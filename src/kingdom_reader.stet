@@ -72,18 +72,25 @@ fn read_months(block: Block, edit names: Names) -> List<Month> {
 fn read_month(edit words: Tokens, is_festival: Bool) -> Month {
   name = words.new_name("a name")
   lacks_length = is_festival and words.is_at_end()
-  if lacks_length and name.ends_with(" days") {
-    fail problem("\"{name}\" has no length: write the number of days in digits")
-  }
-
-  if lacks_length and (name.cut_last(' ').1 else name).char_list().any(unicode.is_digit) {
-    fail problem(
-      "\"{name}\" has no length: write one after the name, as in \"3 days\" or \"1 day\""
-    )
+  if lacks_length and mistyped_length_advice(name) is some(advice) {
+    fail problem("\"{name}\" has no length: {advice}")
   }
 
   days = if lacks_length { 1 } else { read_days(edit words, least: 0) }
   Month { name, days, is_festival }
+}
+
+// A length such as "three days" or "3days" is read as the end of the name. The festival would then
+// last one day, and put every later date out. Returns none if the name doesn't seem to end in one.
+fn mistyped_length_advice(name: Str) -> Text? {
+  last_word = name.cut_last(' ').1 else name
+  if name.ends_with(" days") {
+    "write the number of days in digits"
+  } else if last_word.char_list().any(unicode.is_digit) {
+    "write one after the name, as in \"3 days\" or \"1 day\""
+  } else {
+    none
+  }
 }
 
 fn read_days(edit words: Tokens, least: Int) -> Int {

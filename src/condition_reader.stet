@@ -64,12 +64,12 @@ fn read_simple(edit words: Tokens, world: World) -> Condition {
 
   if words.eat_opening(:monthday) {
     number = words.number("a day", 1, max_year_days)
-    return monthdays(world.read_kingdom(edit words), number)
+    return monthdays(world.read_in_calendar(edit words), number)
   }
 
   if words.is_at_number() {
     (day, month) = read_day_and_month(edit words)
-    realm = world.read_kingdom(edit words)
+    realm = world.read_in_calendar(edit words)
     first = realm.anniversary(day, month)
     return between(realm, first, Anniversary { ..first, day: first.day + 1 })
   }

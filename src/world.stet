@@ -45,8 +45,8 @@ pub fn World.names(self) -> List<Text> {
   names + @moons.map((_, moon) => moon.name) + @cycles.map((_, cycle) => cycle.name)
 }
 
-// Reads "in Averon".
-pub fn World.read_kingdom(self, edit words: Tokens) -> read Kingdom {
+// Reads "in Averon", and returns the kingdom whose calendar that is.
+pub fn World.read_in_calendar(self, edit words: Tokens) -> read Kingdom {
   if not words.eat("in") { fail words.unexpected("\"in\" and a calendar's name") }
 
   @kingdom(words.name("a calendar"))
@@ -64,7 +64,7 @@ pub fn World.read_span(self, edit words: Tokens) -> (Day, Day) {
     Day(words.number("a day", -last_day, last_day))
   } else {
     written = read_date(edit words)
-    @read_kingdom(edit words).day_of(written)
+    @read_in_calendar(edit words).day_of(written)
   }
 
   (day, day)

@@ -1,6 +1,6 @@
 // A set of days that has been worked out in advance. It has a bit for each day, so it takes little
 // over a megabyte in the longest campaign, however often its event occurs.
-import ./days { Day, last_day }
+import ./days { Day, Stretch, last_day }
 
 // It can hold no day before `origin`, which has the lowest bit of the first word.
 pub type DaySet { pub readonly origin: Day, words: List<u64> = [] }
@@ -26,20 +26,19 @@ pub fn DaySet.add(edit self, day: Day) {
   @words[at / 64] |= u64(1) << (at % 64)
 }
 
-// Whether it has a day, and a later day before which that can't change. It reads only one word, so
-// a search within a turn never pays for the empty days beyond it.
-pub fn DaySet.stretch(self, day: Day) -> (Bool, Int) {
-  claim result.1 > day
+// This reads only one word, so a search within a turn never pays for the empty days beyond it.
+pub fn DaySet.stretch(self, day: Day) -> Stretch {
+  claim result.until > day
   claim every later: Day {
-    if day <= later < result.1 { @has(later) == result.0 }
+    if day <= later < result.until { @has(later) == result.holds }
   }
 
   at = day - @origin
-  if at < 0 { return (false, @origin) }
+  if at < 0 { return Stretch { holds: false, until: @origin } }
 
-  word = @words.get(at / 64) else return (false, last_day + 1)
+  word = @words.get(at / 64) else return Stretch { holds: false, until: last_day + 1 }
   (is_set, length) = same_bits(word, at % 64)
-  (is_set, day + length)
+  Stretch { holds: is_set, until: day + length }
 }
 
 // Whether a bit is set, and how many in a row are the same, from that one up.
@@ -62,7 +61,7 @@ test "it has just the days that were added, in any order" (origin: i8, offsets: 
 
   var day = -200
   while day < 500 {
-    (holds, until) = days.stretch(day)
+    Stretch { holds, until } = days.stretch(day)
     expect until > day
     for same in day..min(until, 500) {
       expect holds == offsets.any(offset => Int(origin) + offset == same)

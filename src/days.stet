@@ -5,6 +5,9 @@ pub const last_day = 1_000_000_000
 
 pub type Day = Int where -last_day <= it <= last_day
 
+// Whether something holds on a day, and a later day before which that can't change.
+pub data Stretch { holds: Bool, until: Int }
+
 // Whether two days are a whole number of periods apart.
 pub spec fn are_in_step(a: Int, b: Int, period: Int) -> Bool {
   period > 0 and (b - a) % period == 0

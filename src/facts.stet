@@ -2,7 +2,7 @@
 import ./beat { Beat }
 import ./calendar { Calendar }
 import ./day_set { DaySet }
-import ./days { Day, are_in_step, last_day }
+import ./days { Day, Stretch, are_in_step, last_day }
 import ./reigns { Reigns }
 import ./seasons { Anniversary, anniversary_of }
 import ./week { Week }
@@ -35,9 +35,6 @@ pub spec fn Fact.holds(self, day: Day) -> Bool {
   }
 }
 
-// Whether something holds on a day, and a later day before which that can't change.
-pub data Stretch { holds: Bool, until: Int }
-
 pub fn Fact.stretch(self, day: Day) -> Stretch {
   claim result.until > day and result.holds == @holds(day)
   claim every later: Day {
@@ -64,14 +61,8 @@ pub fn Fact.stretch(self, day: Day) -> Stretch {
       one_day(calendar, day, if is_ahead { number - calendar.date_of(day).day } else { none })
     }
     :weekday(calendar, wanted) => one_day(calendar, day, days_until(calendar, wanted, day))
-    :listed(listed) => {
-      (holds, until) = listed.stretch(day)
-      Stretch { holds, until }
-    }
-    :reigning(reigns, ruler) => {
-      (holds, until) = reigns.stretch(ruler, day)
-      Stretch { holds, until }
-    }
+    :listed(listed) => listed.stretch(day)
+    :reigning(reigns, ruler) => reigns.stretch(ruler, day)
   }
 }
 

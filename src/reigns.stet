@@ -1,7 +1,7 @@
 // Years that are counted by ruler. A ruler's year 1 lasts from the accession to the end of that
 // calendar year. One who returns to the throne picks up at the year of their last day on it.
 import ./calendar { Calendar, Date, dates_are_in_order }
-import ./days { Day, last_day }
+import ./days { Day, Stretch, last_day }
 
 // `ruler` is an index into the rulers, and a reign with none is an interregnum. The calendar's year
 // is `years_before` more than the ruler's.
@@ -129,17 +129,21 @@ pub spec fn Reigns.is_reigning(self, ruler: Int, day: Day) -> Bool {
 }
 
 // Whether a ruler reigns on a day, and a later day before which that can't change.
-pub fn Reigns.stretch(self, ruler: Int, day: Day) -> (Bool, Int) {
-  claim result.1 > day
+pub fn Reigns.stretch(self, ruler: Int, day: Day) -> Stretch {
+  claim result.until > day
   claim every later: Day {
-    if day <= later < result.1 { @is_reigning(ruler, later) == result.0 }
+    if day <= later < result.until { @is_reigning(ruler, later) == result.holds }
   }
 
   own = @rulers[ruler].reigns
   ended = own.partition_point(reign => @last_day_of(reign) < day)
-  reign = own.get(ended) else return (false, last_day + 1)
+  reign = own.get(ended) else return Stretch { holds: false, until: last_day + 1 }
   first = @all[reign].first
-  if day < first { (false, first) } else { (true, @last_day_of(reign) + 1) }
+  if day < first {
+    Stretch { holds: false, until: first }
+  } else {
+    Stretch { holds: true, until: @last_day_of(reign) + 1 }
+  }
 }
 
 // The date by the court's count, which may be one that the ruler has had before. Returns none if

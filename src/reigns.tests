@@ -78,9 +78,9 @@ test "a reign has to begin after the one before it" {
 
 test "the search leaps to a ruler's accession, and then to the end of their reign" {
   reigns = two_reigns()
-  expect reigns.stretch(0, -last_day) == (false, 31)
-  expect reigns.stretch(0, each(31, 788)) == (true, 789)
-  expect reigns.stretch(0, 789) == (false, last_day + 1)
-  expect reigns.stretch(1, each(0, 788)) == (false, 789)
-  expect reigns.stretch(1, each(789, last_day)) == (true, last_day + 1)
+  expect reigns.stretch(0, -last_day) == Stretch { holds: false, until: 31 }
+  expect reigns.stretch(0, each(31, 788)) == Stretch { holds: true, until: 789 }
+  expect reigns.stretch(0, 789) == Stretch { holds: false, until: last_day + 1 }
+  expect reigns.stretch(1, each(0, 788)) == Stretch { holds: false, until: 789 }
+  expect reigns.stretch(1, each(789, last_day)) == Stretch { holds: true, until: last_day + 1 }
 }

@@ -252,11 +252,8 @@ fn Kingdom.need_weekday(self, name: Str, day: Day) {
   }
 }
 
-// Returns the ruler's name and their year, or none if the day has the calendar's own year.
-pub fn Kingdom.regnal_year(self, day: Day) -> (Text, Int)? {
-  regnal = try @reigns.date_of(@calendar, day)
-  (@reigns.rulers[regnal.ruler].name, regnal.date.year)
-}
+// Returns none if the day is written with the calendar's own year.
+pub fn Kingdom.regnal_date(self, day: Day) -> RegnalDate? { @reigns.date_of(@calendar, day) }
 
 // A day's date in full, with its weekday and its ruler if it has them.
 fn Kingdom.written(self, day: Day) -> WrittenDate {
@@ -268,13 +265,13 @@ fn Kingdom.written(self, day: Day) -> WrittenDate {
 
   proof calendar.day_is_in_its_month(@calendar, day)
   date = @calendar.date_of(day)
-  regnal = @regnal_year(day)
+  regnal = @regnal_date(day)
   WrittenDate {
     weekday: @weekday_name(day),
     day: @written_day(date),
     month: @calendar.months[date.month].name,
-    year: regnal?.1 else date.year,
-    ruler: regnal?.0,
+    year: regnal?.date.year else date.year,
+    ruler: if regnal is some(own) { @reigns.rulers[own.ruler].name } else { none },
   }
 }
 

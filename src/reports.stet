@@ -48,7 +48,7 @@ fn place_in_campaign(world: World, day: Day) -> Text {
 fn kingdom_row(realm: Kingdom, day: Day) -> List<Text> {
   date = realm.calendar.date_of(day)
   var notes = List<Text>()
-  if realm.regnal_year(day) is not none { notes.push("the year {date.year}") }
+  if realm.regnal_date(day) is not none { notes.push("the year {date.year}") }
   if seasons.season_at(realm.seasons, date) is some(season) { notes.push(season.name) }
   if realm.week is not none and realm.calendar.is_outside_week(day) {
     notes.push("outside the week")

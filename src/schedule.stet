@@ -1,4 +1,9 @@
 // Assigns an event's occurrences to turns.
+//
+// There are two ways to find them. A `Walk` goes through the whole campaign, for `find`, `check`
+// and stories. It leaps from each occurrence to the next, however many turns are between them.
+// `occurrences` is for one page of the almanac, which may be any turn. It looks for a beginning
+// only within that turn, where a walk might search the rest of the campaign for every page.
 import ./condition { Condition }
 import ./days { Day }
 import ./turns { Turns }

@@ -10,8 +10,8 @@ import ./turns { Count, Turns }
 // When an event holds. `clauses` are from its "when" lines, and it has a story if it has any other.
 pub data Timing { clauses: List<Clause>, story: Story? = none }
 
-// `days` are all that the event holds on, and `limit` is from its "at most" line.
-pub data Story { days: Condition, limit: Count?, leader: Leader? = none }
+// `days` are all that the event holds on.
+pub data Story { days: Condition, leader: Leader? = none }
 
 // The event that another follows or foretells, and its occurrences in the campaign.
 pub data Leader { title: Text, days: Condition, link: Link }
@@ -50,9 +50,9 @@ pub fn Story.new(when: Condition, take leader: Leader?, limit: Count?, turns: Tu
   // It never occurs more often than its limit allows.
   claim if limit is some(most) { all_beginnings(result.days, turns).size <= most }
 
-  lead = leader else return Story { days: listing(when, turns, limit), limit }
+  lead = leader else return Story { days: listing(when, turns, limit) }
   picked = on_days(lead.link.picked_days(lead.days, when, turns))
-  Story { days: if limit is none { picked } else { listing(picked, turns, limit) }, limit, leader }
+  Story { days: if limit is none { picked } else { listing(picked, turns, limit) }, leader }
 }
 
 // Lists the days of the campaign's occurrences, up to the limit if there is one.

@@ -24,8 +24,12 @@ test "a mistake in a limit is reported with its line" {
 
 test "a limit may be at either end of its range, with either form of its unit" {
   limit = each(1, 10_000_000)
-  world = read_event("when on day 2\n at most {limit} {each("time", "times")}")
-  expect world.events["echo"].timing.story?.limit == limit
+  rest = "most {limit} {each("time", "times")}"
+  var words = Tokens.new(rest)
+  expect words.read_all(read_limit) == limit
+
+  echo = read_event("when on day 2 or on day 4\n at {rest}").events["echo"].timing.condition()
+  expect echo.find_last(0, 30) == if limit == 1 { 2 } else { 4 }
 }
 
 test "a story's lines need the campaign above them" {

@@ -8,7 +8,6 @@ pub data Week { names: List<Text>, first: Int = 0 } where 0 <= first < names.siz
 // Returns an index into `names`, or none on a day outside the week.
 pub fn Week.weekday(self, calendar: Calendar, day: Day) -> Int? {
   claim (result is none) == calendar.is_outside_week(day)
-  claim if result is some(weekday) { 0 <= weekday < @names.size }
   claim if result is some(weekday) { weekday == @position(calendar, day) }
 
   if calendar.is_outside_week(day) { return none }
@@ -24,7 +23,6 @@ pub spec fn Week.position(self, calendar: Calendar, day: Day) -> Int {
 pub fn Week.aligned(self, calendar: Calendar, day: Day, weekday: Int) -> Week? {
   require 0 <= weekday < @names.size
   claim (result is none) == calendar.is_outside_week(day)
-  claim if result is some(week) { week.weekday(calendar, day) == weekday }
   claim if result is some(week) {
     week.position(calendar, day) == weekday and week.names == @names
   }

@@ -3,8 +3,8 @@ import ./condition { Clause, Condition }
 import ./days { Day }
 import ./diagnosis { diagnose }
 import ./kingdom { Kingdom }
+import ./layout { indented_table }
 import ./moon { Moon, Phase }
-import ./reports
 import ./schedule { Occurrence, Walk, all_beginnings, begins, is_due, is_whole, occurrences }
 import ./story { Timing }
 import ./tokens { problem }
@@ -135,7 +135,7 @@ fn Almanac.heading(self, turn: Int) -> Text {
   var rows = @world.kingdoms.map((_, realm) => dates_row(realm, first, last))
   for _, moon in @world.moons { rows.push([moon.name, @moon_summary(moon, turn)]) }
 
-  "Turn {turn} ({(last - first + 1).with_noun("day")})\n{reports.indented_table(rows)}"
+  "Turn {turn} ({(last - first + 1).with_noun("day")})\n{indented_table(rows)}"
 }
 
 fn dates_row(realm: Kingdom, first: Day, last: Day) -> List<Text> {
@@ -174,7 +174,7 @@ pub fn Almanac.summary(self) -> Text {
   rows = @world.events.map((_, event) => @summary_row(event))
   days = @campaign.turns.last_day() - @campaign.turns.first_day() + 1
   length = "{@campaign.turns.count().with_noun("turn")}, {days.with_noun("day")}"
-  "{@campaign.title} ({length})\n{reports.indented_table(rows)}"
+  "{@campaign.title} ({length})\n{indented_table(rows)}"
 }
 
 data Tally { count: Int, first_turn: Int, last_turn: Int }

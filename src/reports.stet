@@ -1,9 +1,9 @@
 // What the date command prints.
-import unicode
 import ./days { Day }
 import ./kingdom { Kingdom }
-import ./world { World }
+import ./layout { indented_table }
 import ./seasons
+import ./world { World }
 
 // One day, in every calendar, with its moons, cycles and events.
 pub fn day_report(world: World, day: Day) -> Text {
@@ -57,8 +57,4 @@ fn kingdom_row(realm: Kingdom, day: Day) -> List<Text> {
   var row: List<Text> = [realm.name, realm.date_text(day)]
   if not notes.is_empty() { row[1].add(" ({notes.join(", ")})") }
   row
-}
-
-pub fn indented_table(rows: [List<Text>]) -> Text {
-  unicode.format_table(rows, []).lines().map(line => "  {line}\n").join("")
 }

@@ -1,5 +1,6 @@
 // Something that comes round at a steady rate, such as a fair or one phase of a moon.
-import ./days { Day, are_in_step }
+import ./days { Day }
+import ./periods { are_in_step, whole_periods_vanish }
 
 // Time is measured in ticks, so that a period needn't be a whole number of days.
 pub type Ticks = Int where 0 <= it <= 4_000_000_000_000
@@ -37,7 +38,7 @@ pub proof fn beat_repeats(beat: Beat, a: Day, b: Day) {
 
   turns = (b - a) / beat.repeats_after() * (beat.repeats_after() * beat.per_day / beat.period)
   prove b * beat.per_day == a * beat.per_day + turns * beat.period
-  days.whole_periods_vanish(a * beat.per_day + beat.shift, turns, beat.period)
+  whole_periods_vanish(a * beat.per_day + beat.shift, turns, beat.period)
 }
 
 pub type Days = Int where 1 <= it <= 1_000_000

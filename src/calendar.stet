@@ -1,6 +1,7 @@
 // Converts between days and the dates of one calendar.
-import ./days { Day, are_in_step, last_day }
-import ./leap { LeapYears, common_period }
+import ./days { Day, last_day }
+import ./leap { LeapYears }
+import ./periods { common_period, whole_periods_vanish }
 import ./tiling { Length, Tiling }
 
 pub const max_year_days = 1_000_000
@@ -275,7 +276,7 @@ pub proof fn dates_repeat(calendar: Calendar, a: Day, b: Day, times: Int) {
   tiling.only_one_covers(calendar.days, tile + times * calendar.days.count(), b - calendar.epoch)
   years = calendar.days.count() / calendar.months.size
   prove times * calendar.days.count() == times * years * calendar.months.size
-  days.whole_periods_vanish(tile, times * years, calendar.months.size)
+  whole_periods_vanish(tile, times * years, calendar.months.size)
 }
 
 // The count passes over the days outside the week, and over no others.

@@ -2,9 +2,9 @@
 //
 // The search doesn't try each day. Every cycle says how long it will stay as it is, and the search
 // leaps to the first day on which all that have to agree could do so.
-import ./days { Day, Stretch, are_in_step, last_day }
+import ./days { Day, Stretch, last_day }
 import ./facts { Fact }
-import ./leap { common_period }
+import ./periods { are_in_step, common_period }
 
 pub type Condition = fact(Fact) | opposite(Condition) | all(List<Condition>) | any(List<Condition>)
 

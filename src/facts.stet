@@ -2,7 +2,8 @@
 import ./beat { Beat }
 import ./calendar { Calendar }
 import ./day_set { DaySet }
-import ./days { Day, Stretch, are_in_step, last_day }
+import ./days { Day, Stretch, last_day }
+import ./periods { are_in_step, whole_periods_vanish }
 import ./reigns { Reigns }
 import ./seasons { Anniversary, anniversary_of }
 import ./week { Week }
@@ -117,7 +118,7 @@ pub proof fn fact_repeats(fact: Fact, period: Int, a: Day, b: Day) {
       calendar.dates_repeat(counter, a, b, times)
       weeks = (b - a) / period * (week_days / common)
       prove times * week_days == weeks * size
-      days.whole_periods_vanish(counter.week_count(a) + wanted.week.first, weeks, size)
+      whole_periods_vanish(counter.week_count(a) + wanted.week.first, weeks, size)
     }
   }
 }

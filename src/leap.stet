@@ -26,14 +26,6 @@ pub fn LeapYears.intervals(self) -> List<Interval> {
   }
 }
 
-// The time after which two cycles repeat together, or none if that's too large for an Int.
-pub fn common_period(a: Int, b: Int) -> Int? {
-  require a > 0, b > 0
-  claim if result is some(period) { period > 0 and period % a == 0 and period % b == 0 }
-
-  (a / a.gcd(b)).checked_mul(b)
-}
-
 test "each interval is an exception to the one before it" {
   gregorian = LeapYears.multiples([4, 100, 400])
   expect [1900, 1996, 1999, 2000, 0, -4, -100].filter(year => gregorian.has(year))

@@ -1,7 +1,7 @@
 // Finds the first day on which some clauses meet, and uses their periods to give up early.
 import ./condition { Clause, all_hold, all_of }
 import ./days { Day }
-import ./leap { common_period }
+import ./periods { common_period }
 
 // The clauses don't all hold on any day from `first` to `last`.
 pub spec fn never_meet(clauses: [Clause], first: Int, last: Int) -> Bool {

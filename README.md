@@ -1,12 +1,45 @@
 # omens
 
-A command that links invented calendars, moons and reigns to a game's turns, and finds the turns on
-which scripted events happen. You describe a campaign in one text file, such as
-[examples/salt-war.txt](examples/salt-war.txt).
+`omens` is a command for designers of strategy campaigns. It links your invented calendars, moons
+and reigns to the game's turns, and finds the turns on which your scripted events happen. It also
+translates dates between kingdoms, prints an almanac, and warns of events that never occur.
 
-Build it with `stet release -o out/omens`, and put `out/` on your PATH.
+## A first campaign
+
+You describe a campaign in one text file. This one has a single omen, the Blood Market, which needs
+both moons to be full on a market day in winter. It's
+[examples/long-winter.txt](examples/long-winter.txt):
+
+    calendar Vale
+      week Workday, Marketday, Restday
+      month Frost 30 days
+      festival Lamps
+      month Sun 30 days
+      season Winter from 1 Frost
+      season Summer from 1 Sun
+
+    moon Pale every 12 days, full on 2 Frost 1 in Vale
+    moon Ember every 8 days, full on 6 Frost 1 in Vale
+
+    campaign The Long Winter
+      start 1 Frost 1 in Vale
+      turns 24 of 10 days
+
+    event Blood Market
+      when Pale is full and Ember is full
+      when Marketday in Vale and Winter in Vale
+
+Build the command with `stet release -o out/omens`, and put `out/` on your PATH. Then ask it which
+turns have the omen:
+
+    $ omens find examples/long-winter.txt Blood Market
+    Turn 2: Marketday, 14 Frost 1
+    Turn 21: Marketday, 23 Frost 4
 
 ## Commands
+
+There are four commands. They're shown here on [examples/salt-war.txt](examples/salt-war.txt), a
+larger campaign with two kingdoms.
 
 `date` translates a day into every calendar:
 
@@ -54,7 +87,8 @@ Build it with `stet release -o out/omens`, and put `out/` on your PATH.
       * Blood Market: Marketday, 23 Dusk, year 13 of Aldric II
 
 Events are dated in the file's first calendar, unless you choose one with `--in "Salt Isles"`.
-Matching days in a row are one occurrence, which belongs to the turn in which it begins.
+Matching days in a row are one occurrence, even if they match for different reasons, and it belongs
+to the turn in which it begins.
 
 The exit code is 1 if `find` or `check` warns, 2 for a mistake in the file or the command or if
 reading or writing fails, and otherwise 0. A closed pipe ends `find` and `almanac` quietly, with
@@ -63,26 +97,7 @@ reading or writing fails, and otherwise 0. A closed pipe ends `find` and `almana
 ## The campaign file
 
 A block is a line at the margin and the indented lines below it. It can use what's defined above
-it. `#` begins a comment. Keywords are in lower case, so a name can't begin with a letter from a to
-z. It may have several words, but no numbers, commas or parentheses, and none of
-`and or not is in from every year`. The title of a campaign or an event can have any of those. Write
-numbers in digits and with no commas, as in `1461`. In a list, a comma that has a digit directly
-before it and exactly three directly after it is refused, so write `120, 125` and not `120,125`.
-
-Names and titles are matched whatever their case and spacing, and `'` is the same as `’`. Two that
-differ only in those ways clash, and each is written as it was first defined. Case goes by Unicode's
-default rules, so Turkish `Işık` and `IŞIK` are two names.
-
-A keyword in lower case stays a keyword, so keep that word's capital when you use a name that has
-one. The keywords that matter are `and or not is in from every year` anywhere in a name, and
-`day turn on before after monthday` as its first word. So write `Day of Ashes 412 in vale` and
-`New Year in vale`. If a date or a condition on the command line is refused, and has such a name
-with its keyword in lower case, the message gives the name as it's defined.
-
-A word of a name may have a digit, as in `festival 12th Night`. But a festival needs its length if
-its last word has one, or is `days` in lower case. So `festival Yule 3days` is refused, while
-`festival Ann's 25th 1 day` and `festival Dog days 3 days` are fine. `festival Yule one week` can't
-be told from a name, so it makes a festival of one day that's called that.
+it. `#` begins a comment. There are five kinds of block:
 
     calendar Vale
       week Workday, Marketday, Restday
@@ -280,6 +295,31 @@ Every command works out the whole story as it reads the file. In the longest cam
 hundred events with a million occurrences each takes about 5 seconds and 400 MB. Gaps in turns, or a
 weekday for each event, make that 10 to 40 seconds. If each has a different `when`, each can take
 about as long as an ordinary event with that `when` does in `check`.
+
+## Writing names and numbers
+
+Keywords are in lower case, so a name can't begin with a letter from a to z. It may have several
+words, but no numbers, commas or parentheses, and none of `and or not is in from every year`. The
+title of a campaign or an event can have any of those.
+
+Names and titles are matched whatever their case and spacing, and `'` is the same as `’`. Two that
+differ only in those ways clash, and each is written as it was first defined. Case goes by Unicode's
+default rules, so Turkish `Işık` and `IŞIK` are two names.
+
+A keyword in lower case stays a keyword, so keep that word's capital when you use a name that has
+one. The keywords that matter are `and or not is in from every year` anywhere in a name, and
+`day turn on before after monthday` as its first word. So write `Day of Ashes 412 in vale` and
+`New Year in vale`. If a date or a condition on the command line is refused, and has such a name
+with its keyword in lower case, the message gives the name as it's defined.
+
+A word of a name may have a digit, as in `festival 12th Night`. But a festival needs its length if
+its last word has one, or is `days` in lower case. So `festival Yule 3days` is refused, while
+`festival Ann's 25th 1 day` and `festival Dog days 3 days` are fine. `festival Yule one week` can't
+be told from a name, so it makes a festival of one day that's called that.
+
+Write numbers in digits and with no commas, as in `1461`. In a list, a comma that has a digit
+directly before it and exactly three directly after it is refused, so write `120, 125` and not
+`120,125`.
 
 ## What's proved, and what's tested
 

@@ -1,9 +1,10 @@
 // The files and the commands that README.md shows.
 import server/scenarios { run_command, write_file }
-import ../main { with_tool }
+import ../main { salt_war, with_tool }
 
 const readme: Str = embed "../../README.md"
 
+const long_winter: Str = embed "../../examples/long-winter.txt"
 const restoration: Str = embed "../../examples/restoration.txt"
 const uprising: Str = embed "../../examples/uprising.txt"
 
@@ -13,11 +14,15 @@ fn is_in_readme(text: Str) -> Bool {
 }
 
 test "the README shows its small examples whole" {
-  expect is_in_readme(each(restoration, uprising))
+  expect is_in_readme(each(long_winter, restoration, uprising))
 }
 
 test "the README's commands run as they're shown" with scenarios {
   command = each(
+    "find long-winter.txt Blood Market",
+    "date salt-war.txt Midwinter 412 in Averon",
+    `find salt-war.txt "Selune is full and Vesh is full and Winter in Averon"`,
+    "check salt-war.txt",
     "find restoration.txt Ann in Vale",
     "date restoration.txt 1 Frost 410 in Vale",
     "date restoration.txt Lamps, year 5 of Ann in Vale",
@@ -27,6 +32,8 @@ test "the README's commands run as they're shown" with scenarios {
   )
   file = command.words().list()[1]
   with_tool(() => {
+    write_file("long-winter.txt", long_winter)
+    write_file("salt-war.txt", salt_war)
     write_file("restoration.txt", restoration)
     write_file("uprising.txt", uprising)
     ran = run_command(command)

@@ -31,8 +31,7 @@
   A month's leap rules add up in the years that they share.
 - A season that begins on a leap day begins on the next day in other years.
 - A moon is exactly full or new at noon on the day that the file gives. It's new, full or at a
-  quarter only on the one day in which that moment falls. So its period is at least 4 days, and it
-  may have 6 decimal places.
+  quarter only on the one day in which that moment falls.
 - Moons and cycles also run backward from the day that the file gives.
 
 ### Reigns
@@ -55,12 +54,10 @@
 - A warning about an event with a leader names just that leader, by the leader's own title, and not
   those further up the chain.
 
-### Names and lines
+### Names
 - Within a calendar no two things share a name, and nor do any two calendars, moons or cycles.
 - `find` tries an event's title before a condition.
 - A ruler's name needs its capital only in their first `reign` line.
 - A digit of any script counts as a digit in a festival's last word.
 - The advice to keep a name's capitals follows the reason for the refusal, whatever that is, and is
   given for each such name.
-- A line ends with LF or CR LF, and not with CR alone.
-- A condition may have 100 levels of parentheses.

@@ -90,9 +90,9 @@ Events are dated in the file's first calendar, unless you choose one with `--in 
 Matching days in a row are one occurrence, even if they match for different reasons, and it belongs
 to the turn in which it begins.
 
-The exit code is 1 if `find` or `check` warns, 2 for a mistake in the file or the command or if
-reading or writing fails, and otherwise 0. A closed pipe ends `find` and `almanac` quietly, with
-141.
+The exit code is 1 if `find` or `check` warns. It's 2 for a mistake in the file or the command, or
+if the file can't be read or standard output can't be written. A closed pipe ends `find` and
+`almanac` quietly, with 141. Otherwise it's 0.
 
 ## The campaign file
 
@@ -153,11 +153,6 @@ seasons with `or` does that, so to get a turn for each season, name their first 
 
 That needs first days that every year has, and that aren't next to each other.
 
-Days run from -1,000,000,000 to 1,000,000,000. A campaign lasts at most 10,000,000 of them, and ends
-before the very last. A year, a moon's period or a cycle lasts at most 1,000,000 days. A calendar's
-year 1 has to begin on one of the days, and its leap rules have to repeat within 5,000,000 months
-and festivals.
-
 ## Restorations
 
 A ruler may reign any number of times, with another ruler or an interregnum in between. Two reigns
@@ -204,11 +199,6 @@ A `reign` or `interregnum` line may use the outgoing ruler's years, as in
 refused if that date also means another day, in one of her reigns or in another such line. Use the
 calendar's own year there.
 
-A file with a million reigns takes about a second to read. A date is slower if its ruler keeps one
-year number through thousands of the calendar's years, by never reigning over a new year, since each
-of those may be tried. Ten thousand such years and as many dates take up to about 7 seconds, or
-12 if the dates are in `reign` or `interregnum` lines.
-
 ## Story events
 
 An event can follow or foretell another, and can be limited to so many times. It takes these lines
@@ -221,8 +211,7 @@ in any order, each at most once, and the campaign has to be defined above it.
 | `gap 1 turn`, `gap 1 to 3 turns` | It's on any day of the turns that are that far from the turn of the day that's counted from |
 | `at most 2 times` | It keeps its first occurrences in the campaign, each of them whole, and holds on no other day. This needs no leader |
 
-Numbers run from 1 to 10,000,000, and units may be singular or plural. A `gap` needs a leader, and
-has its smaller number first.
+Units may be singular or plural. A `gap` needs a leader, and has its smaller number first.
 
 Each of the leader's occurrences in the campaign picks one day at most: the nearest that's in the
 campaign, is within the gap and meets every `when`. `follows` counts forward from the occurrence's
@@ -291,11 +280,6 @@ A warning about an event with a leader says either that no day fits or that the 
 and doesn't look past the campaign. An event with only `at most` is warned about like any other.
 Outside the campaign, `date` never shows an event that has any of these lines.
 
-Every command works out the whole story as it reads the file. In the longest campaign, a chain of a
-hundred events with a million occurrences each takes about 5 seconds and 400 MB. Gaps in turns, or a
-weekday for each event, make that 10 to 40 seconds. If each has a different `when`, each can take
-about as long as an ordinary event with that `when` does in `check`.
-
 ## Writing names and numbers
 
 Keywords are in lower case, so a name can't begin with a letter from a to z. It may have several
@@ -320,6 +304,36 @@ be told from a name, so it makes a festival of one day that's called that.
 Write numbers in digits and with no commas, as in `1461`. In a list, a comma that has a digit
 directly before it and exactly three directly after it is refused, so write `120, 125` and not
 `120,125`.
+
+## Limits
+
+**Sizes**
+- Days run from -1,000,000,000 to 1,000,000,000. A campaign lasts at most 10,000,000 of them, and
+  ends before the very last.
+- A year, a moon's period or a cycle lasts at most 1,000,000 days. A moon's period is at least
+  4 days, and may have 6 decimal places.
+- A calendar's year 1 has to begin on one of the days, and its leap rules have to repeat within
+  5,000,000 months and festivals.
+- The numbers in `gap` and `at most` run from 1 to 10,000,000.
+- A condition may have 100 levels of parentheses.
+
+**Time**
+- Every command works out the whole story as it reads the file. In the longest campaign, a story of
+  a hundred events can take about two minutes, even if they share one `when`. Each event can take
+  about as long as an ordinary one with its `when` does in `check`.
+- In that campaign, a plain chain of a hundred events with a million occurrences each takes about
+  5 seconds and 400 MB. Gaps in turns, or a weekday for each event, make that 10 to 40 seconds.
+- A warning is slow if the conditions that clash have cycles that don't soon repeat together. In the
+  Salt War, it takes about 2 seconds for three of them, and can take over 10 for eight.
+- A file with a million reigns takes about a second to read. A date is slower if its ruler keeps one
+  year number through thousands of the calendar's years, by never reigning over a new year, since
+  each of those may be tried. Ten thousand such years and as many dates take up to about 7 seconds,
+  or 12 if the dates are in `reign` or `interregnum` lines.
+
+**Reading and writing**
+- A line ends with LF or CR LF, and can't end with CR alone. If a file with such lines begins with a
+  comment, it's read as empty, so `date FILE day 0` exits with 0.
+- A warning that can't be written to standard error is lost, and doesn't change the exit code.
 
 ## What's proved, and what's tested
 
@@ -394,11 +408,8 @@ program doesn't crash.
   phases and turns of set lengths fall where the file says.
 - Reading the file, its conditions and the command's options, and all the wording and layout.
 - That no input causes a crash.
-- The speed of long stories. Some are much slower than those tested, as [REVIEWS.md](REVIEWS.md)
-  shows.
-- That a warning takes about as long as it would with just the conditions that clash. If their
-  cycles don't soon repeat together, that's about 2 seconds for three of them in the Salt War, and
-  can be over 10 for eight.
+- The speed of long stories, though not of the slowest.
+- That a warning takes about as long as it would with just the conditions that clash.
 
 Most of that is tested against a model, which draws campaigns with several calendars anchored to
 each other and walks through their days one by one (src/model.tests). The output of all four

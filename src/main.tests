@@ -53,6 +53,13 @@ test "mistakes are reported, with exit code 2" with scenarios {
   })
 }
 
+test "CR alone doesn't end a line, so a comment runs on past it" with scenarios {
+  with_tool(() => {
+    write_file("unbroken", "# A note\rcalendar K\r  month A 3 days\r")
+    expect run_command("date unbroken day 0") == printed("Day 0")
+  })
+}
+
 test "find lists the turns of an event, or of any condition" with scenarios {
   with_tool(() => {
     expect run_command("find war blood market")

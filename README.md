@@ -335,7 +335,7 @@ directly before it and exactly three directly after it is refused, so write `120
   comment, it's read as empty, so `date FILE day 0` exits with 0.
 - A warning that can't be written to standard error is lost, and doesn't change the exit code.
 
-## What's proved, and what's tested
+## What's proved
 
 These are proved for every calendar, condition and campaign. Most of the proofs suppose that the
 program doesn't crash.
@@ -343,78 +343,86 @@ program doesn't crash.
 **Dates**
 - Every day converts to a calendar's year, month and day and back unchanged. In a calendar's own
   years, later days have later dates.
+- A day outside the week has no weekday and never advances it. Each other day has the next weekday.
+- The weekday, day, month, year and ruler that are written for a day are read back as that same day.
+  A date is only taken for a day of which all its parts are true, and only a festival that never has
+  a second day can do without the day's number.
 - A ruler's first reign begins in their year 1, and they return in the year number of their last day
   on the throne. A date in a ruler's years means the first day that has it, in any of their reigns.
   A day of a reign is dated in the ruler's years unless an earlier day has that date.
-- The weekday, day, month, year and ruler that are written for a day are read back as that same day.
-  A date is only taken for a day of which all its parts are true, and only a festival that never has
-  a second day can do without the day's number. Joining those parts into text, and splitting text
-  into them, is only tested.
-- Those two proofs don't cover a `reign` or `interregnum` line in the outgoing ruler's years. The
-  check of such lines finds the first whose date is also that of another, or of a day in a reign,
-  and finds none if there's none. Reading those lines, passing over those of a ruler who reigns
-  once, and then refusing the file are only tested.
+- Those two proofs don't cover a `reign` or `interregnum` line in the outgoing ruler's years. Of the
+  lines that it's given, the check of such dates finds the first whose date is also that of another,
+  or of a day in a reign, and finds none if there's none.
 - A date with no year, such as a season's first day, is only accepted if some year has it.
 - A `monthday` is accepted exactly if some month has that day in some year. Leap days count, and
-  festivals don't. Reading its number and its calendar is only tested.
-- When a calendar is anchored, all the parts of the anchor's date become true of its day. That the
-  rest of the file leaves it there, and that a good anchor is accepted, are only tested.
-- A day outside the week has no weekday and never advances it. Each other day has the next weekday.
+  festivals don't.
+- When a calendar is anchored, all the parts of the anchor's date become true of its day.
 
 **Turns**
 - A campaign that's accepted with `starting when` has the first day and the number of turns that
   were asked for. Every turn but the first begins on the first day of a run of matching days, as
   does the day after the campaign. No run that begins after the first day and within the campaign
-  is passed over. Reading the `start` and `turns` lines, and that a campaign is refused only if a
-  turn doesn't end in time, are only tested.
+  is passed over.
 
 **Events**
 - The search, which leaps from cycle to cycle, finds the first matching day and skips none.
-- A ruler's condition holds on just the days of their reigns. Reading the `reign` lines, and finding
-  the ruler that a condition names, are only tested.
+- A ruler's condition holds on just the days of their reigns.
 - Each matching day of the campaign is in an occurrence of exactly one turn, and an occurrence has
   only matching days.
 - `find` goes through each occurrence once, in order, with its own turn. `check` counts them all,
   and finds the turns of the first and the last. `almanac` goes through each turn in its range once,
   and that turn's page has a line for each occurrence that belongs to it. `date` picks just the
-  events that hold on its day. These proofs stop there: what each line says, that it's printed, and
-  that a page has nothing extra, are only tested.
+  events that hold on its day.
 
 **Story events**
 - An event with a leader holds on just the days that the leader's occurrences pick, until its
-  `at most` is used up. An occurrence means the same here as in `find`. An event with `at most` and
-  no leader holds on just the campaign's matching days, until that's used up.
+  `at most` is used up. An event with `at most` and no leader holds on just the campaign's matching
+  days, until that's used up.
 - A story event holds on no day outside the campaign, and all that's said above of events goes for
   it too.
 - An event never occurs more often than its `at most` allows.
-- These proofs stop short of the file. Reading the lines, finding the leader by its title, and that
-  no `gap` allows any distance are only tested. So is keeping a leader's days and a clause's from
-  one event to the next, which saves time.
 
 **Warnings**
 - Unless they stop at an error, `check` and `almanac` give a warning that names each event that
   holds on no day of the campaign, and no other event. `check` exits with 0 exactly when there's
-  none. That `find` warns, and what a warning says of a leader, are only tested.
+  none.
 - If an event "can never occur", no day from -1,000,000,000 to 1,000,000,000 meets its `when` lines.
-  The day on which it "next occurs" is the first after the campaign that meets them, though an event
-  with `at most` doesn't hold on that day. If it doesn't occur within so many days, none of those
-  meets them. The conditions that are blamed are the event's own, and never hold together in the
-  campaign.
-- Putting that into words is only tested. So are the number of days after which the cycles repeat,
-  and leaving out the conditions that aren't to blame.
+  If it doesn't occur within so many days, none of those meets them.
+- The day on which an event "next occurs" is the first after the campaign that meets its `when`
+  lines, though an event with `at most` doesn't hold on that day.
+- The conditions that are blamed are the event's own, and never hold together in the campaign.
 
-**Only tested**
-- That months have the lengths that their leap rules give, and that seasons, reigns, cycles, moons'
-  phases and turns of set lengths fall where the file says.
-- Reading the file, its conditions and the command's options, and all the wording and layout.
-- That no input causes a crash.
-- The speed of long stories, though not of the slowest.
-- That a warning takes about as long as it would with just the conditions that clash.
+## What's only tested
+
+The proofs begin once your text has been read, and end before an answer is put into words. So these
+jobs are only tested.
+
+- **Reading.** Tests cover reading the file's lines, its dates and conditions, and the command's
+  options. That includes finding the calendar or the ruler that a condition names, and finding a
+  leader by its title.
+- **Printing.** Tests cover joining a date's parts into text, all the other wording and layout, that
+  each line is printed, and that a page has nothing extra.
+- **Dates.** Tests check that months have the lengths that their leap rules give, and that seasons,
+  reigns, cycles and moons' phases fall where the file says. They check that a good anchor is
+  accepted, and that the rest of the file leaves the calendar where it was anchored.
+- **Reigns that are dated in the outgoing ruler's years.** Tests cover reading those lines, passing
+  over those of a ruler who reigns once, and refusing the file if a date means two days.
+- **Turns.** Tests check that turns of set lengths fall where the file says, and that a campaign
+  with `starting when` is refused only if a turn doesn't end in time.
+- **Story events.** Tests check that an event with no `gap` may be at any distance from its leader.
+  They also cover keeping a leader's days and a condition's from one event to the next, to save
+  time.
+- **Warnings.** Tests check that `find` warns, what a warning says of a leader, the number of days
+  after which the cycles repeat, and that conditions which aren't to blame are left out.
+- **Speed.** Tests run long stories, though not the slowest that the limits describe. They check
+  that a warning takes about as long as it would with just the conditions that clash.
+- **Crashes.** Tests look for input that causes a crash, but it isn't proved that there's none.
 
 Most of that is tested against a model, which draws campaigns with several calendars anchored to
 each other and walks through their days one by one (src/model.tests). The output of all four
 commands is compared with it, around day 0 and at both ends of the range of days. Its calendars and
 campaigns are small, so the scripts in test/ run the largest through the built program.
 
-**Checked as it runs:** arithmetic that isn't proved to fit, that a turn has at least one day, and
-that an event with only `at most` is warned about only if its `when` lines are never met.
+The program also checks some things as it runs, and stops if one is false. It checks that any
+arithmetic which isn't proved to fit does fit, that a turn has at least one day, and that an event
+with only `at most` is warned about only if its `when` lines are never met.
